@@ -1,0 +1,137 @@
+// Keeps each key in a folder of its own, which is named by the key's SHA-256:
+//
+//   1.json, 2.json, ...  The history. An entry is created exclusively and never changed, so of the
+//                        processes that saw the same history, just one can add to it.
+//   ID.output            An attempt's recorded output.
+//   ID.lock              Locked for as long as that attempt's runner or command is alive.
+//
+// Whoever uses a folder holds a shared lock on it.
+import codec
+import io
+import json
+import sha256
+import system
+import ./history { Entry, Event, History }
+
+// A file isn't as this program left it. Nothing is run or replayed on its word.
+pub data Damaged { path: Text }
+
+// A key's folder, which stays in place until this is dropped.
+pub type Slot { path: Path, lock: io.Lock }
+
+pub fn name_of(key: Str) -> Text { codec.hex(sha256.sha256(system.raw_name_bytes(key))) }
+
+// Opens a key's folder, and makes it if the key is new.
+pub fn open_or_create(root: Path, key: Str) -> Slot {
+  path: Path = "{root}/{name_of(key)}"
+  io.make_folders(root)
+  io.make_folders(path)
+  Slot { path, lock: io.Folder.open_to_edit(path).lock(shared: true) }
+}
+
+fn Slot.entry_path(self, number: Int) -> Path { "{@path}/{number}.json" }
+
+pub fn Slot.output_path(self, attempt_id: Str) -> Path { "{@path}/{attempt_id}.output" }
+
+pub fn Slot.lock_path(self, attempt_id: Str) -> Path { "{@path}/{attempt_id}.lock" }
+
+pub fn Slot.read(self) -> History {
+  // Going by the highest number shows up a missing entry, which would otherwise hide later ones.
+  numbers = io.list_names(@path).filter_map(name => (try name.strip_suffix(".json")).to_int())
+  var known = History.new()
+  for number in 1..=(numbers.max() else 0) {
+    path = @entry_path(number)
+    damaged = Damaged { path: "{path.display()}" }
+    saved = io.read(path) catch io.Error { reason: :missing, .. } { fail damaged }
+    entry = json.decode_saved<Entry>(saved) catch _ { fail damaged }
+    if not known.add(entry) { fail damaged }
+  }
+
+  // The last entry's writer may not have synced it yet, and nobody may act on an entry that a power
+  // cut could still take back.
+  io.sync(@path)
+  known
+}
+
+// Whether an entry has been added since `known` was read.
+pub fn Slot.has_moved_on(self, known: History) -> Bool {
+  io.exists(@entry_path(known.entries.size + 1))
+}
+
+// Durably adds an event after `known`. Returns false if another process has added one first.
+pub fn Slot.append(self, known: History, event: Event) -> Bool {
+  proved require known.allows(event)
+
+  entry = Entry { at: Clock.now(), event }
+  io.save_new(
+    @entry_path(known.entries.size + 1),
+    "{json.encode(entry)}\n",
+  ) catch io.Error { reason: :exists, .. } {
+    return false
+  }
+
+  true
+}
+
+// What's true of a key at one moment. Both `running` and `unknown` end with a start.
+pub type State = unused | running | unknown | completed | happened | no_effect | retired
+
+pub data View { state: State, history: History }
+
+pub fn Slot.look(self) -> View {
+  claim if succeeds {
+    match result.state {
+      :unused => result.history.latest() is none
+      :running | :unknown => result.history.latest() is some(:started(_))
+      :completed => result.history.latest() is some(:completed(_))
+      :happened => result.history.latest() is some(:happened(_, _))
+      :no_effect => result.history.latest() is some(:no_effect(_))
+      :retired => result.history.latest() is some(:retired)
+    }
+  }
+
+  loop {
+    known = @read()
+    state: State = match known.latest() {
+      none => :unused
+      some(:started(attempt)) => if @is_alive(attempt.id) { :running } else { :unknown }
+      some(:completed(_)) => :completed
+      some(:happened(_, _)) => :happened
+      some(:no_effect(_)) => :no_effect
+      some(:retired) => :retired
+    }
+
+    // The runner may have finished between the read and the test of its lock.
+    if state is :unknown and @has_moved_on(known) { continue }
+    return View { state, history: known }
+  }
+}
+
+// Whether an attempt's runner or command still exists. The kernel releases the lock however they
+// end, and nobody takes it again.
+pub fn Slot.is_alive(self, attempt_id: Str) -> Bool {
+  io.open(@lock_path(attempt_id)).lock(0s, shared: true) catch io.Error { reason: :busy, .. } {
+    return true
+  }
+
+  false
+}
+
+// The open files of an attempt that this process means to run.
+pub type AttemptFiles { pub id: Text, pub output: io.File, pub lock: io.File }
+
+// Call this before appending the start, so that nobody sees a live attempt without its lock.
+pub fn Slot.prepare_attempt(self) -> AttemptFiles {
+  id = codec.hex(Random.bytes(16))
+  output = io.create_new(@output_path(id), replacing: none)
+  lock = io.create_new(@lock_path(id), replacing: none)
+  lock.lock()
+  io.sync(@path)
+  AttemptFiles { id, output, lock }
+}
+
+// Removes the files of an attempt whose start wasn't appended.
+pub fn Slot.abandon_attempt(self, take files: AttemptFiles) {
+  io.remove(@output_path(files.id), durable: false)
+  io.remove(@lock_path(files.id), durable: false)
+}

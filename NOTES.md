@@ -16,3 +16,13 @@
 4. A key that I reuse with different arguments or input is refused, and nothing runs.
 5. Every duplicate of a completed request gets exactly the original output bytes and exit status.
 6. Retiring never discards a request that is running or unknown.
+
+## Other rules
+- The command gets no descriptors of its caller's, since what came through one, as from `<(...)`,
+  could be neither compared nor replayed. Descriptor 100 is its attempt's lock.
+- Variables whose names begin with `STET_` don't reach the command.
+- A key stays tied to its arguments and input even after an attempt that had no effect.
+- An attempt lasts until the command has exited and its output and errors have closed.
+- If the caller's reader goes away, the command still runs to its end, and the call exits with 141.
+- If the disk fills or fails, the command still runs to its end, and the outcome is unknown.
+- A damaged record or recording fails with 125. It's never a reason to run the command again.

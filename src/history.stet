@@ -68,6 +68,14 @@ pub fn History.request(self) -> Request? {
   if @entries.first()?.event is some(:started(first)) { first.request } else { none }
 }
 
+pub fn History.latest_attempt(self) -> Attempt? {
+  for entry in reverse @entries {
+    if entry.event is :started(attempt) { return attempt }
+  }
+
+  none
+}
+
 // Whether the key is unused, or was used for this very request.
 pub fn History.is_for(self, request: Request) -> Bool {
   if @request() is some(first) { first == request } else { true }

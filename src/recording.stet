@@ -15,9 +15,9 @@ pub table Stream | tag: u8 {
 
 pub data Chunk { stream: Stream, bytes: List<u8> }
 
-pub type Recorder { file: io.File, hash: Sha256 = Sha256.new(), size: Size = 0 }
+pub type Recorder { file: read io.File, hash: Sha256 = Sha256.new(), size: Size = 0 }
 
-pub fn Recorder.new(take empty_file: io.File) -> Recorder { Recorder { file: empty_file } }
+pub fn Recorder.new(empty_file: io.File) -> Recorder { Recorder { file: empty_file } }
 
 pub fn Recorder.add(edit self, chunk: Chunk) {
   frame = concat([[chunk.stream.tag], u32(chunk.bytes.size).le_bytes(), chunk.bytes])

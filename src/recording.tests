@@ -3,7 +3,8 @@ import system { FakeDisk }
 with Fs, Disk, FileInfo, FileControl = FakeDisk.new()
 
 fn record(chunks: [Chunk]) -> Seal {
-  var recorder = Recorder.new(io.create_new("whole", replacing: none))
+  file = io.create_new("whole", replacing: none)
+  var recorder = Recorder.new(file)
   for chunk in chunks { recorder.add(chunk) }
   recorder.seal()
 }

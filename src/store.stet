@@ -24,12 +24,11 @@ pub fn name_of(key: Str) -> Text { codec.hex(sha256.sha256(system.raw_name_bytes
 // Opens a key's folder, and makes it if the key is new.
 pub fn open_or_create(root: Path, key: Str) -> Slot {
   path: Path = "{root}/{name_of(key)}"
-  io.make_folders(root)
   io.make_folders(path)
   Slot { path, lock: io.Folder.open_to_edit(path).lock(shared: true) }
 }
 
-fn Slot.entry_path(self, number: Int) -> Path { "{@path}/{number}.json" }
+pub fn Slot.entry_path(self, number: Int) -> Path { "{@path}/{number}.json" }
 
 pub fn Slot.output_path(self, attempt_id: Str) -> Path { "{@path}/{attempt_id}.output" }
 
@@ -58,19 +57,23 @@ pub fn Slot.has_moved_on(self, known: History) -> Bool {
   io.exists(@entry_path(known.entries.size + 1))
 }
 
-// Durably adds an event after `known`. Returns false if another process has added one first.
-pub fn Slot.append(self, known: History, event: Event) -> Bool {
+// Durably adds an event after `known`. Returns the new history, or none if another process has
+// added one first.
+pub fn Slot.append(self, known: History, event: Event) -> History? {
   proved require known.allows(event)
+  claim if succeeds and result is some(longer) { longer.latest() == event }
 
   entry = Entry { at: Clock.now(), event }
+  var longer = copy known
+  if not longer.add(entry) { panic("the caller proves that the event is allowed") }
   io.save_new(
     @entry_path(known.entries.size + 1),
     "{json.encode(entry)}\n",
   ) catch io.Error { reason: :exists, .. } {
-    return false
+    return none
   }
 
-  true
+  longer
 }
 
 // What's true of a key at one moment. Both `running` and `unknown` end with a start.

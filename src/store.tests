@@ -13,7 +13,7 @@ test "of the callers that saw the same history, just one adds to it" {
   slot = open_or_create("keys", "k")
   known = slot.read()
   wins = tasks.map(["a", "b", "c"], id => open_or_create("keys", "k").append(known, start_of(id)))
-  expect wins.count(won => won) == 1
+  expect wins.count(won => won is not none) == 1
   expect slot.read().entries.size == 1
 }
 
@@ -21,18 +21,18 @@ test "an attempt is running while its lock is held, and unknown after that" {
   slot = open_or_create("keys", "k")
   expect slot.look().state == :unused
   files = slot.prepare_attempt()
-  expect slot.append(slot.read(), start_of(files.id))
+  expect slot.append(slot.read(), start_of(files.id)) is not none
   expect slot.look().state == :running
   _ = take files
   expect slot.look().state == :unknown
-  expect slot.append(slot.read(), :no_effect(:operator))
+  expect slot.append(slot.read(), :no_effect(:operator)) is not none
   expect slot.look().state == :no_effect
 }
 
 test "a missing, unreadable or impossible entry is damage, and not an unused key" {
   slot = open_or_create("keys", "k")
-  expect slot.append(slot.read(), start_of("a"))
-  expect slot.append(slot.read(), :no_effect(:operator))
+  expect slot.append(slot.read(), start_of("a")) is not none
+  expect slot.append(slot.read(), :no_effect(:operator)) is not none
 
   first = slot.entry_path(1)
   match each(0..3) {

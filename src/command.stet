@@ -1,0 +1,121 @@
+// Starts the caller's command, and records what it writes.
+import exec
+import io
+import net
+import tasks
+import ./history { Request }
+import ./input { Input }
+import ./recording { Chunk, Recorder, Stream }
+
+// How long a command has between SIGTERM and SIGKILL once its runner has died.
+const grace = 5s
+
+// The command inherits the attempt's lock as this descriptor, above those that scripts use.
+const lock_descriptor = 100
+
+const chunk_bytes = 64 << 10
+
+pub type Ending =
+  | exited(u8)
+  // It certainly never ran. The status is the one that a shell would give.
+  | not_started(exit_status: u8, reason: Text)
+  // It may have done any part of its work.
+  | cut_off(reason: Text)
+
+// Runs the command until it has exited and its streams have closed.
+pub fn execute(request: Request, given: Input, lock: io.File, edit recorder: Recorder) -> Ending {
+  child = match start(request, given, lock) catch e { return :not_started(125, "{e}") } {
+    :started(started) => started
+    :not_runnable => return :not_started(126, "it isn't a program")
+    :failed(:missing) => return :not_started(127, "no such program")
+    // After these three, the system can't tell whether it began.
+    :failed(cause) if cause is :busy | :canceled | :other => {
+      return :cut_off("its start failed midway: {cause}")
+    }
+    :failed(cause) => return :not_started(126, "{cause}")
+  }
+
+  lost = record_streams(child, edit recorder)
+  match exec.wait_for_end(child) {
+    :exited(code) => if lost is some(reason) {
+      :cut_off("it exited with {code}, but its output wasn't recorded: {reason}")
+    } else {
+      :exited(u8(code))
+    }
+    :killed(signal) => :cut_off("it was killed by signal {signal}")
+    :gone | :timed_out => :cut_off("its exit wasn't seen")
+  }
+}
+
+fn start(request: Request, given: Input, lock: io.File) -> exec.StartResult {
+  shared_lock = descriptor_of(lock)
+  stdin = if given.file is some(file) { some(descriptor_of(file)) } else { none }
+  options = exec.Start {
+    input: if stdin is some(file) { :conn(file.id()) } else { :discard },
+    output: :pipe,
+    error: :pipe,
+    env: [exec.Variable { name: "ONCE_KEY", value: request.key }],
+    // If this process dies, the command's whole tree is stopped, and keeps the lock until it's
+    // gone. So no check can report "no effect" while the effect may still come.
+    group: :tree_until_exit,
+    parent_death_signal: :term,
+    ends_group: :after(grace),
+    extra_fds: [shared_lock.id()],
+    first_extra_fd: lock_descriptor,
+  }
+
+  exec.start(exec.any_program(request.command[0], request.command[1..]), options)
+}
+
+fn descriptor_of(file: io.File) -> net.Conn {
+  match Exec.from_file(file.handle, 0) {
+    :ok(descriptor) => descriptor
+    :failed(reason) => fail file.error(reason)
+  }
+}
+
+// Reads both streams to their ends, and returns why any of it was lost. It reads on after a failed
+// write, since a full disk is no reason to stop an order halfway.
+fn record_streams(child: exec.Child, edit recorder: Recorder) -> Text? {
+  output = Exec.stream(child, :output) else panic("the output is a pipe")
+  errors = Exec.stream(child, :error) else panic("the errors are a pipe")
+  var open: List<Stream> = [:output, :error], lost: Text? = none
+  while not open.is_empty() {
+    (from_output, from_errors) = tasks.race(
+      () => read_piece(output, open.has(:output)),
+      () => read_piece(errors, open.has(:error)),
+    )
+    for (stream, piece) in [(Stream.output, from_output), (Stream.error, from_errors)] {
+      match piece {
+        :bytes(bytes) => if lost is none {
+          recorder.add(Chunk { stream, bytes }) catch e { lost = "{e}" }
+        }
+        :nothing_yet => {}
+        :ended => open.retain(other => other != stream)
+        :broken => return "its pipe broke"
+      }
+    }
+
+    if tasks.is_canceled() { return "the runner was canceled" }
+  }
+
+  lost
+}
+
+type Piece = bytes(List<u8>) | nothing_yet | ended | broken
+
+// One side of a race. A canceled read consumes nothing.
+fn read_piece(pipe: net.ConnId, is_open: Bool) -> Piece {
+  if not is_open {
+    _ = tasks.sleep(forever)
+    return :nothing_yet
+  }
+
+  var bytes = List<u8>()
+  match Net.read(pipe, edit bytes, chunk_bytes) {
+    :ok(_) => :bytes(bytes)
+    :timed_out | :canceled => :nothing_yet
+    :closed => :ended
+    :malformed => :broken
+  }
+}

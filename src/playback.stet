@@ -1,0 +1,56 @@
+// Passes a recording on to this process's own output and errors.
+import io
+import tasks
+import ./history { Attempt, Completion, Event, History }
+import ./recording { Player }
+import ./store { Slot }
+
+// A follower looks again soon after the command has written, and less often while it's quiet.
+const shortest_pause = 1ms
+const longest_pause = 50ms
+
+pub type Playback { player: Player }
+
+pub fn Playback.open(slot: Slot, attempt: Attempt) -> Playback {
+  Playback { player: Player.open(slot.output_path(attempt.id)) }
+}
+
+pub fn Playback.has_printed(self) -> Bool { @player.has_played() }
+
+// Prints all that has been recorded so far, and returns whether any of it was new.
+pub fn Playback.catch_up(edit self) -> Bool {
+  var is_new = false
+  while @player.next() is some(chunk) {
+    is_new = true
+    match chunk.stream {
+      :output => io.write_stdout(chunk.bytes)
+      :error => if Stderr.write(chunk.bytes) is :failed(reason) {
+        fail io.Error { path: "standard error", reason }
+      }
+    }
+  }
+
+  is_new
+}
+
+// Prints the output as it arrives, until the attempt that `started` ends with is over. Returns its
+// outcome, or none if that's unknown. The last of the output may still be unprinted.
+pub fn Playback.follow(edit self, slot: Slot, started: History, attempt: Attempt) -> Event? {
+  var pause = shortest_pause
+  while slot.is_alive(attempt.id) and not slot.has_moved_on(started) {
+    pause = if @catch_up() { shortest_pause } else { min(pause * 2, longest_pause) }
+    if tasks.sleep(pause) is not :woke { fail io.error(slot.output_path(attempt.id), :canceled) }
+  }
+
+  slot.read().entries.get(started.entries.size)?.event
+}
+
+// Prints the rest of a completed attempt's output, and returns its exit status.
+pub fn Playback.finish(edit self, completion: Completion) -> u8 {
+  claim if succeeds { result == completion.exit_status }
+  claim if succeeds { Player.verify(seal: completion.seal) returned _ }
+
+  @player.verify(completion.seal)
+  _ = @catch_up()
+  completion.exit_status
+}

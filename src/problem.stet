@@ -1,0 +1,19 @@
+// The ways that a call can end without the command's own result. The exit codes are high, as those
+// of env and timeout are, to stay clear of the ones that commands use.
+import io
+import system
+
+pub const broken_exit_code: u8 = 125
+
+pub table Problem     | exit_code: u8 | message: Str {
+  different_arguments | 121           | "refused: the key was used with different arguments"
+  different_input     | 121           | "refused: the key was used with different input"
+  retired             | 121           | "refused: the key is retired"
+  unknown             | 122           | "the outcome is unknown: an attempt was interrupted and isn't settled"
+  interrupted         | 122           | "the attempt was interrupted, so its output is incomplete"
+}
+
+// Prints the message on standard error, and returns the code.
+pub fn report(exit_code: u8, message: Str) -> u8 {
+  io.report(exit_code, "once: {system.unquoted_line(message)}")
+}

@@ -1,0 +1,119 @@
+// Answers one request: runs it, follows whoever is running it, or replays its result.
+import io
+import tasks
+import ./command { Ending }
+import ./history { Attempt, Completion, Event, History, Request }
+import ./input { Input }
+import ./playback { Playback }
+import ./problem { Problem }
+import ./recording { Recorder }
+import ./store { AttemptFiles, Slot }
+
+// Returns the exit status for the caller.
+pub fn answer(slot: Slot, request: Request, given: Input) -> u8 {
+  // It only goes round again when the history has moved on.
+  loop {
+    view = slot.look()
+    known = view.history
+    if known.request() is some(first) and first != request {
+      fail if first.command == request.command {
+        Problem.different_input
+      } else {
+        Problem.different_arguments
+      }
+    }
+
+    match known.latest() {
+      none | some(:no_effect(_)) => if try_to_run(slot, known, request, given) is some(status) {
+        return status
+      }
+      some(:started(attempt)) => {
+        if view.state is :unknown { fail Problem.unknown }
+        if follow(slot, known, attempt) is some(status) { return status }
+      }
+      some(:completed(completion)) => {
+        attempt = known.latest_attempt() else panic("a completion follows a start")
+        var replay = Playback.open(slot, attempt)
+        return replay.finish(completion)
+      }
+      some(:happened(_, substitute)) => {
+        io.write_stdout(substitute.output)
+        return substitute.exit_status
+      }
+      some(:retired) => fail Problem.retired
+    }
+  }
+}
+
+// Follows another caller's attempt. Returns none if it ended without completing, and this caller
+// has printed none of it, and so is free to start over.
+fn follow(slot: Slot, started: History, attempt: Attempt) -> u8? {
+  var live = Playback.open(slot, attempt)
+  if live.follow(slot, started, attempt) is some(:completed(completion)) {
+    return live.finish(completion)
+  }
+
+  if live.has_printed() { fail Problem.interrupted }
+  none
+}
+
+// Returns none if another caller took the key first.
+fn try_to_run(slot: Slot, known: History, request: Request, given: Input) -> u8? {
+  files = slot.prepare_attempt()
+  attempt = Attempt { request, id: files.id }
+  started = slot.append(known, :started(attempt)) else {
+    slot.abandon_attempt(files)
+    return none
+  }
+
+  // The runner's caller follows the recording as any duplicate does. So if it stops reading or goes
+  // away, that affects neither the command nor the duplicates.
+  (ending, _) = tasks.all(
+    () => tasks.uncanceled(forever, () => record(slot, started, request, given, files)),
+    () => show_own(slot, started, attempt),
+  )
+
+  match ending {
+    :exited(status) => status
+    :not_started(status, reason) => problem.report(status, "can't run the command: {reason}")
+    :cut_off(reason) =>
+      problem.report(Problem.unknown.exit_code, "the outcome is unknown: {reason}")
+  }
+}
+
+// Runs the command, and adds its outcome to the history if that's known.
+fn record(
+  slot: Slot,
+  started: History,
+  request: Request,
+  given: Input,
+  files: AttemptFiles,
+) -> Ending {
+  var recorder = Recorder.new(files.output)
+  var ending = command.execute(request, given, files.lock, edit recorder)
+  save_outcome(slot, started, ending, recorder) catch e {
+    ending = :cut_off("the command's end couldn't be saved: {e}")
+  }
+
+  // A server that the command left behind still has a copy of the lock, so closing it isn't enough.
+  files.lock.unlock()
+  ending
+}
+
+fn save_outcome(slot: Slot, started: History, ending: Ending, recorder: Recorder) {
+  outcome: Event = match ending {
+    :exited(exit_status) => :completed(Completion { exit_status, seal: recorder.seal() })
+    :not_started(_, _) => :no_effect(:runner)
+    :cut_off(_) => return
+  }
+
+  // Nobody else adds an entry while this process holds the attempt's lock.
+  _ = slot.append(started, outcome)
+    else fail io.error(slot.entry_path(started.entries.size + 1), :exists)
+}
+
+fn show_own(slot: Slot, started: History, attempt: Attempt) {
+  var live = Playback.open(slot, attempt)
+  _ = live.follow(slot, started, attempt)
+  _ = live.catch_up()
+}

@@ -1,5 +1,7 @@
 // Passes a recording on to this process's own output and errors.
+import exec
 import io
+import net
 import tasks
 import ./history { Attempt, Completion, Event, History }
 import ./recording { Player }
@@ -9,7 +11,7 @@ import ./store { Slot }
 const shortest_pause = 1ms
 const longest_pause = 50ms
 
-pub type Playback { player: Player }
+pub type Playback { player: Player, stderr: net.ConnId? = none }
 
 pub fn Playback.open(slot: Slot, attempt: Attempt) -> Playback {
   Playback { player: Player.open(slot.output_path(attempt.id)) }
@@ -24,13 +26,24 @@ pub fn Playback.catch_up(edit self) -> Bool {
     is_new = true
     match chunk.stream {
       :output => io.write_stdout(chunk.bytes)
-      :error => if Stderr.write(chunk.bytes) is :failed(reason) {
-        fail io.Error { path: "standard error", reason }
-      }
+      :error => @write_errors(chunk.bytes)
     }
   }
 
   is_new
+}
+
+// `Stderr.write` blocks every task while nobody reads, including the one that's recording. So it's
+// only for a stream that can't be had as a connection.
+fn Playback.write_errors(edit self, bytes: [u8]) {
+  if @stderr is none and Exec.standard_stream(:error) is :ok(opened) { @stderr = opened }
+  is_written = if @stderr is some(stderr) {
+    Net.write(stderr, bytes) is :sent
+  } else {
+    Stderr.write(bytes) is :done
+  }
+
+  if not is_written { fail io.Error { path: "standard error", reason: :closed } }
 }
 
 // Prints the output as it arrives, until the attempt that `started` ends with is over. Returns its

@@ -1,0 +1,90 @@
+#!/usr/bin/env python3
+"""Races, kills and stalled readers, with real processes of the built program, $PROGRAM."""
+import os
+import subprocess
+import time
+from pathlib import Path
+
+os.environ["ONCE_DIR"] = os.path.abspath("keys")
+PIPE = subprocess.PIPE
+
+
+def start(*words):
+    return subprocess.Popen(
+        [os.environ["PROGRAM"], *words], stdin=subprocess.DEVNULL, stdout=PIPE, stderr=PIPE
+    )
+
+
+def finish(process):
+    output, errors = process.communicate(timeout=60)
+    return process.returncode, output, errors
+
+
+def once(*words):
+    return finish(start(*words))
+
+
+def wait_until(condition):
+    deadline = time.monotonic() + 60
+    while not condition():
+        assert time.monotonic() < deadline, "timed out"
+        time.sleep(0.02)
+
+
+def wait_for(name):
+    """Returns shell code that waits up to a minute for a file."""
+    return f"for _ in $(seq 1200); do [ -e {name} ] && break; sleep 0.05; done"
+
+
+def test_a_crowd_shares_one_run():
+    line = "echo $$ >> crowd; echo $$; sleep 0.2; head -c 99999 /dev/urandom; echo e >&2; exit 9"
+    callers = [start("run", "crowd", "sh", "-c", line) for _ in range(40)]
+    results = [finish(caller) for caller in callers]
+    pid = Path("crowd").read_bytes()
+    assert pid.count(b"\n") == 1
+    assert set(results) == {(9, pid + results[0][1][-99999:], b"e\n")}
+
+
+def test_a_follower_sees_output_live_and_learns_of_a_kill():
+    words = ["run", "live", "sh", "-c", "echo first; sleep 60; echo ran > late"]
+    runner = start(*words)
+    assert runner.stdout.readline() == b"first\n"
+    follower = start(*words)
+    assert follower.stdout.readline() == b"first\n"
+    runner.kill()
+    finish(runner)
+    assert finish(follower)[:2] == (122, b"")
+    assert once(*words)[:2] == (122, b"")
+    assert not Path("late").exists()
+
+
+def test_a_runner_whose_reader_stalls_or_leaves_holds_nobody_up():
+    for stream in (1, 2):
+        for leaves in (False, True):
+            key = f"reader-{stream}-{leaves}"
+            line = f"touch {key}; head -c 3000000 /dev/zero >&{stream}; exit 5"
+            words = ["run", key, "sh", "-c", line]
+            expected = (5, bytes(3000000), b"") if stream == 1 else (5, b"", bytes(3000000))
+            runner = start(*words)
+            if leaves:
+                (runner.stdout if stream == 1 else runner.stderr).close()
+            wait_until(Path(key).exists)
+            assert once(*words) == expected, key
+            if leaves:
+                assert runner.wait(60) == 141, key
+            else:
+                assert finish(runner) == expected, key
+
+
+def test_a_server_that_the_command_leaves_behind_runs_on():
+    line = f"({wait_for('stop')}; touch stopped) > /dev/null 2>&1 & echo up"
+    for _ in range(2):
+        assert once("run", "server", "sh", "-c", line) == (0, b"up\n", b"")
+    Path("stop").touch()
+    wait_until(Path("stopped").exists)
+
+
+for name, test in list(globals().items()):
+    if name.startswith("test_"):
+        print(name, flush=True)
+        test()

@@ -23,6 +23,7 @@
 - Variables whose names begin with `STET_` don't reach the command.
 - A key stays tied to its arguments and input even after an attempt that had no effect.
 - An attempt lasts until the command has exited and its output and errors have closed.
+- An attempt with no outcome counts as running while any process that it started has descriptor 100.
 - If the caller's reader goes away, the command still runs to its end, and the call exits with 141.
 - If the disk fills or fails, the command still runs to its end, and the outcome is unknown.
 - A damaged record or recording fails with 125. It's never a reason to run the command again.

@@ -11,7 +11,11 @@ import ./store { Slot }
 const shortest_pause = 1ms
 const longest_pause = 50ms
 
-pub type Playback { player: Player, stderr: net.ConnId? = none }
+fn next_pause(pause: Duration, had_output: Bool) -> Duration {
+  if had_output { shortest_pause } else { min(pause * 2, longest_pause) }
+}
+
+pub type Playback { player: Player, stderr: net.ConnId? = none, failure: io.Error? = none }
 
 pub fn Playback.open(slot: Slot, attempt: Attempt) -> Playback {
   Playback { player: Player.open(slot.output_path(attempt.id)) }
@@ -20,7 +24,7 @@ pub fn Playback.open(slot: Slot, attempt: Attempt) -> Playback {
 pub fn Playback.has_printed(self) -> Bool { @player.has_played() }
 
 // Prints all that has been recorded so far, and returns whether any of it was new.
-pub fn Playback.catch_up(edit self) -> Bool {
+fn Playback.catch_up(edit self) -> Bool {
   var is_new = false
   while @player.next() is some(chunk) {
     is_new = true
@@ -51,11 +55,36 @@ fn Playback.write_errors(edit self, bytes: [u8]) {
 pub fn Playback.follow(edit self, slot: Slot, started: History, attempt: Attempt) -> Event? {
   var pause = shortest_pause
   while slot.is_alive(attempt.id) and not slot.has_moved_on(started) {
-    pause = if @catch_up() { shortest_pause } else { min(pause * 2, longest_pause) }
+    pause = next_pause(pause, @catch_up())
     if tasks.sleep(pause) is not :woke { fail io.error(slot.output_path(attempt.id), :canceled) }
   }
 
   slot.read().entries.get(started.entries.size)?.event
+}
+
+// Prints all that `record` records, as it arrives. A failure to print doesn't interrupt `record`.
+pub fn Playback.print_during<R: Owned>(edit self, record: fn() -> R) -> R {
+  recorded = tasks.cancel_when_with(
+    edit self,
+    () => tasks.uncanceled(forever, record),
+    (edit live) => live.print_until_canceled(),
+  )
+  if @failure is some(failure) { fail failure }
+  _ = @catch_up()
+  recorded
+}
+
+fn Playback.print_until_canceled(edit self) {
+  var pause = shortest_pause
+  while tasks.sleep(pause) is :woke {
+    had_output = tasks.uncanceled(forever, () => @catch_up()) catch e {
+      // Damage needn't be kept, since the next read meets it again.
+      if e is io.Error(failure) { @failure = failure }
+      return
+    }
+
+    pause = next_pause(pause, had_output)
+  }
 }
 
 // Prints the rest of a completed attempt's output, and returns its exit status.

@@ -1,6 +1,5 @@
 // Answers one request: runs it, follows whoever is running it, or replays its result.
 import io
-import tasks
 import ./command { Ending }
 import ./history { Attempt, Completion, Event, History, Request }
 import ./input { Input }
@@ -61,6 +60,7 @@ fn follow(slot: Slot, started: History, attempt: Attempt) -> u8? {
 fn try_to_run(slot: Slot, known: History, request: Request, given: Input) -> u8? {
   files = slot.prepare_attempt()
   attempt = Attempt { request, id: files.id }
+  var live = Playback.open(slot, attempt)
   started = slot.append(known, :started(attempt)) else {
     slot.abandon_attempt(files)
     return none
@@ -68,10 +68,10 @@ fn try_to_run(slot: Slot, known: History, request: Request, given: Input) -> u8?
 
   // The runner's caller follows the recording as any duplicate does. So if it stops reading or goes
   // away, that affects neither the command nor the duplicates.
-  (ending, _) = tasks.all(
-    () => tasks.uncanceled(forever, () => record(slot, started, request, given, files)),
-    () => show_own(slot, started, attempt),
-  )
+  var held = some(files)  // The lock goes when the recording ends, however long the printing takes.
+  ending = live.print_during(() => {
+    record(slot, started, request, given, held.take() else panic("this is called once"))
+  })
 
   match ending {
     :exited(status) => status
@@ -87,7 +87,7 @@ fn record(
   started: History,
   request: Request,
   given: Input,
-  files: AttemptFiles,
+  take files: AttemptFiles,
 ) -> Ending {
   var recorder = Recorder.new(files.output)
   var ending = command.execute(request, given, files.lock, edit recorder)
@@ -95,8 +95,6 @@ fn record(
     ending = :cut_off("the command's end couldn't be saved: {e}")
   }
 
-  // A server that the command left behind still has a copy of the lock, so closing it isn't enough.
-  files.lock.unlock()
   ending
 }
 
@@ -110,10 +108,4 @@ fn save_outcome(slot: Slot, started: History, ending: Ending, recorder: Recorder
   // Nobody else adds an entry while this process holds the attempt's lock.
   _ = slot.append(started, outcome)
     else fail io.error(slot.entry_path(started.entries.size + 1), :exists)
-}
-
-fn show_own(slot: Slot, started: History, attempt: Attempt) {
-  var live = Playback.open(slot, attempt)
-  _ = live.follow(slot, started, attempt)
-  _ = live.catch_up()
 }

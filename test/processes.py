@@ -76,6 +76,14 @@ def test_a_runner_whose_reader_stalls_or_leaves_holds_nobody_up():
                 assert finish(runner) == expected, key
 
 
+def test_a_stalled_runner_gives_up_its_attempt_once_the_command_is_killed():
+    words = ["run", "stalled", "sh", "-c", "touch stalled; head -c 3000000 /dev/zero; kill -9 $$"]
+    runner = start(*words)
+    wait_until(Path("stalled").exists)
+    assert once(*words)[0] == 122
+    assert finish(runner)[:2] == (122, bytes(3000000))
+
+
 def test_a_server_that_the_command_leaves_behind_runs_on():
     line = f"({wait_for('stop')}; touch stopped) > /dev/null 2>&1 & echo up"
     for _ in range(2):

@@ -24,6 +24,9 @@
 - A key stays tied to its arguments and input even after an attempt that had no effect.
 - An attempt lasts until the command has exited and its output and errors have closed.
 - An attempt with no outcome counts as running while any process that it started has descriptor 100.
+- A duplicate that has printed part of an attempt exits with 122 if that attempt is interrupted, even
+  with `--check`, so that one call never prints output from two attempts. Call it again.
+- Several duplicates may run the check at once. The first verdict counts. A check has no time limit.
 - If the caller's reader goes away, the command still runs to its end, and the call exits with 141.
 - If the disk fills or fails, the command still runs to its end, and the outcome is unknown.
 - A damaged record or recording fails with 125. It's never a reason to run the command again.

@@ -4,4 +4,4 @@ stet 55 sha384:26ddffcae810c9e652173bd82c143449b901fbec22662ef3d37be99e9c436ea6b
 limits src/main.stet
   may edit $--dir, $ONCE_DIR, $XDG_STATE_HOME/once, $HOME/.local/state/once
   may run anything
-  only src/command may use exec.any_program
+  only src/command, src/settle may use exec.any_program

@@ -24,10 +24,11 @@ type Action =
 type Key = Text where not it.is_empty(), "can't be empty"
 
 data Run {
+  check: Text?,    // a shell line that prints "happened" or "no-effect" for an interrupted attempt
   no_input: Bool,  // leave standard input unread, and give the command none
 }
 
-Run is cli.Cli { no_input as "-n --no-input" }
+Run is cli.Cli { check as "--check LINE", no_input as "-n --no-input" }
 
 fn records_folder(dir: cli.File?) -> Path {
   dir?.path()
@@ -58,7 +59,7 @@ fn run_request(root: Path, key: Str, command: List<Text>, options: Run) -> u8 {
   io.make_folders(root)
   given = if options.no_input { input.empty() } else { input.from_stdin(root) }
   request = Request { key, command, input_digest: given.digest }
-  run.answer(store.open_or_create(root, key), request, given)
+  run.answer(store.open_or_create(root, key), request, given, options.check)
 }
 
 fn dispatch() -> u8 {

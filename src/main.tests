@@ -14,6 +14,10 @@ fn with_once(scene: fn()) {
       code: 3,
     })
 
+    Exec.register("/bin/sh", Script { steps: [:stdout("happened\nreceipt 7\n")] }, ["found"])
+    Exec.register("/bin/sh", Script { steps: [:stdout("no-effect\n")] }, ["absent"])
+    Exec.register("/bin/sh", Script { steps: [:sleep(1m), :stdout("no-effect\n")] }, ["slow"])
+    Exec.register("/bin/sh", Script { code: 1 }, ["broken"])
     scene()
   })
 }
@@ -27,8 +31,8 @@ fn refusal(exit_code: Int, message: Str) -> CommandResult {
 const unknown = refusal(122, Problem.unknown.message)
 
 // Leaves the key with an attempt whose runner was killed halfway.
-fn interrupt(key: Str) {
-  runner = start_command("run -n {key} send")
+fn interrupt(key: Str, options: Str = "") {
+  runner = start_command("run -n {options} {key} send")
   wait(500ms)
   runner.signal(:kill)
   wait(10s)
@@ -112,5 +116,57 @@ test "a mistake in the command line doesn't use up the key" {
     }
 
     expect run_command("run a send") == sent
+  })
+}
+
+const settled_note = "once: an interrupted attempt was settled as having happened\n"
+
+test "a check that finds the effect settles the request for good" {
+  with_once(() => {
+    interrupt("a")
+    settled = CommandResult { stdout: "receipt 7\n", stderr: settled_note }
+    expect run_command("run --check found a send") == settled
+    expect run_command("run --check absent a send") == settled
+    expect times_sent() == 1
+  })
+}
+
+test "a check that finds no effect allows one more attempt, among any number of callers" {
+  with_once(() => {
+    interrupt("a")
+    results = simulate(only: [], () => {
+      tasks.map_index(3, _ => run_command("run --check absent a send"))
+    })
+
+    expect results == [sent, sent, sent] and times_sent() == 2
+  })
+}
+
+test "a check that fails settles nothing" {
+  with_once(() => {
+    interrupt("a")
+    expect run_command("run --check broken a send") == refusal(122, Problem.no_verdict.message)
+    expect run_command("run a send") == unknown and times_sent() == 1
+  })
+}
+
+test "a slow check's verdict isn't applied to a later attempt" {
+  with_once(() => {
+    interrupt("a")
+    slow = start_command("run -n --check slow a send")
+    wait(1s)
+    interrupt("a", "--check absent")
+    Exec.register("/bin/sh", Script { code: 1 }, ["slow"])  // Its next check will fail.
+    expect slow.wait_for_exit(2m) == 122
+    expect run_command("run a send") == unknown and times_sent() == 2
+  })
+}
+
+test "the check isn't run for a request that's new, completed or different" {
+  with_once(() => {
+    for _ in 0..2 { expect run_command("run --check absent a send") == sent }
+    interrupt("b")
+    expect run_command("run --check absent b send more").exit_code == 121
+    expect Exec.calls == [["send"], ["send"]]
   })
 }

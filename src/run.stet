@@ -6,10 +6,11 @@ import ./input { Input }
 import ./playback { Playback }
 import ./problem { Problem }
 import ./recording { Recorder }
+import ./settle
 import ./store { AttemptFiles, Slot }
 
 // Returns the exit status for the caller.
-pub fn answer(slot: Slot, request: Request, given: Input) -> u8 {
+pub fn answer(slot: Slot, request: Request, given: Input, check: Text?) -> u8 {
   // It only goes round again when the history has moved on.
   loop {
     view = slot.look()
@@ -26,9 +27,10 @@ pub fn answer(slot: Slot, request: Request, given: Input) -> u8 {
       none | some(:no_effect(_)) => if try_to_run(slot, known, request, given) is some(status) {
         return status
       }
-      some(:started(attempt)) => {
-        if view.state is :unknown { fail Problem.unknown }
-        if follow(slot, known, attempt) is some(status) { return status }
+      some(:started(attempt)) => if view.state is :unknown {
+        _ = settle.by_check(slot, known, check else fail Problem.unknown)
+      } else if follow(slot, known, attempt) is some(status) {
+        return status
       }
       some(:completed(completion)) => {
         attempt = known.latest_attempt() else panic("a completion follows a start")
@@ -37,7 +39,10 @@ pub fn answer(slot: Slot, request: Request, given: Input) -> u8 {
       }
       some(:happened(_, substitute)) => {
         io.write_stdout(substitute.output)
-        return substitute.exit_status
+        return problem.report(
+          substitute.exit_status,
+          "an interrupted attempt was settled as having happened",
+        )
       }
       some(:retired) => fail Problem.retired
     }

@@ -1,6 +1,8 @@
 #!/usr/bin/env python3
 """Races, kills and stalled readers, with real processes of the built program, $PROGRAM."""
 import os
+import random
+import signal
 import subprocess
 import time
 from pathlib import Path
@@ -82,6 +84,39 @@ def test_a_stalled_runner_gives_up_its_attempt_once_the_command_is_killed():
     wait_until(Path("stalled").exists)
     assert once(*words)[0] == 122
     assert finish(runner)[:2] == (122, bytes(3000000))
+
+
+def test_no_check_runs_while_a_dead_runners_command_may_still_act():
+    # The effect comes late, from a process that ignores SIGTERM and has left the session.
+    for key, kills_watcher in (("orphan", False), ("unwatched", True)):
+        late = f"trap '' TERM; touch {key}-began; sleep 1; echo ran >> {key}"
+        line = f'echo $PPID > watcher; setsid sh -c "{late}" > /dev/null 2>&1 & wait'
+        check = "if [ -e $ONCE_KEY ]; then echo happened; else echo no-effect; fi"
+        words = ["run", "--check", check, key, "sh", "-c", line]
+        runner = start(*words)
+        wait_until(Path(f"{key}-began").exists)
+        if kills_watcher:
+            os.kill(int(Path("watcher").read_text()), signal.SIGKILL)
+        runner.kill()
+        assert once(*words)[:2] == (0, b"")
+        assert Path(key).read_text() == "ran\n"
+        finish(runner)
+
+
+def test_killing_runners_at_random_never_repeats_an_effect():
+    line = "sleep 0.01; echo $ONCE_KEY >> ledger; sleep 0.01"
+    check = "if grep -qx $ONCE_KEY ledger; then echo happened; else echo no-effect; fi"
+    Path("ledger").touch()
+    keys = [f"storm-{number}" for number in range(60)]
+    for key in keys:
+        words = ["run", "--check", check, key, "sh", "-c", line]
+        callers = [start(*words) for _ in range(3)]
+        for caller in callers:
+            time.sleep(random.uniform(0, 0.02))
+            caller.kill()
+            finish(caller)
+        assert once(*words)[0] == 0
+    assert Path("ledger").read_text().split() == keys
 
 
 def test_a_server_that_the_command_leaves_behind_runs_on():

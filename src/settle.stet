@@ -1,0 +1,50 @@
+// Settles an attempt whose outcome is unknown, by a check or on an operator's word.
+import exec
+import ./history { Event, History, Substitute }
+import ./problem { Problem }
+import ./store { Slot }
+
+pub type Verdict = happened(output: List<u8>) | no_effect
+
+// Reads a check's answer. An exit code alone isn't evidence, since a check that crashes or can't
+// reach its server exits with an error too.
+pub fn verdict_of(status: exec.ExitStatus, printed: [u8]) -> Verdict? {
+  claim (result is some(:no_effect))
+    == (status is :exited(0) and (printed == "no-effect".bytes or printed == "no-effect\n".bytes))
+  claim if result is some(:happened(_)) { status is :exited(0) and printed.starts_with("happened") }
+
+  if status is not :exited(0) { return none }
+  if printed == "no-effect".bytes or printed == "no-effect\n".bytes { return :no_effect }
+  if printed == "happened".bytes { return :happened([]) }
+  :happened(copy try printed.strip_prefix("happened\n"))
+}
+
+// Runs a shell line that knows whether the key's effect happened. Returns none if it can't tell.
+fn ask(check: Str, key: Str) -> Verdict? {
+  options = exec.Start {
+    error: :inherit,
+    env: [exec.Variable { name: "ONCE_KEY", value: key }],
+    group: :tree_until_exit,
+  }
+
+  answer = exec.run(exec.any_program("/bin/sh", ["-c", "--", check]), options) catch _ {
+    return none
+  }
+
+  verdict_of(answer.status, answer.unchecked_output)
+}
+
+// Runs the check on the unknown attempt that `known` ends with, and saves its verdict. Returns none
+// if someone else settled that attempt meanwhile, which makes this verdict stale.
+pub fn by_check(slot: Slot, known: History, check: Str) -> History? {
+  proved require known.latest() is some(:started(_))
+
+  request = known.request() else panic("a history begins with a start")
+  event: Event = match ask(check, request.key) {
+    some(:happened(output)) => :happened(:check(check), Substitute { exit_status: 0, output })
+    some(:no_effect) => :no_effect(:check(check))
+    none => fail Problem.no_verdict
+  }
+
+  slot.append(known, event)
+}

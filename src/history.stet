@@ -76,6 +76,8 @@ pub fn History.latest_attempt(self) -> Attempt? {
   none
 }
 
+pub fn History.attempt_count(self) -> Int { @entries.count(entry => entry.event is :started(_)) }
+
 // Whether the key is unused, or was used for this very request.
 pub fn History.is_for(self, request: Request) -> Bool {
   if @request() is some(first) { first == request } else { true }

@@ -5,6 +5,7 @@ import settings
 import system
 import ./history { Request }
 import ./input
+import ./inspect
 import ./problem { Problem }
 import ./run
 import ./store { Damaged }
@@ -19,6 +20,8 @@ Once is cli.Cli { dir as "--dir DIR", action as "COMMAND" }
 
 type Action =
   | run(key: Key, command: cli.Rest, Run)  // run a command, or replay its result to a duplicate
+  | list(Listing)  // print each request's key, state, attempt number, time and command
+  | show(key: Key, Show)  // print a request's history
 
 // An unset shell variable would otherwise give unrelated requests one key.
 type Key = Text where not it.is_empty(), "can't be empty"
@@ -29,6 +32,14 @@ data Run {
 }
 
 Run is cli.Cli { check as "--check LINE", no_input as "-n --no-input" }
+
+data Listing {
+  unknown: Bool,  // only those whose outcome is unknown
+}
+
+data Show {
+  output: Bool,  // print what its latest attempt recorded instead, even if that's incomplete
+}
 
 fn records_folder(dir: cli.File?) -> Path {
   dir?.path()
@@ -62,12 +73,23 @@ fn run_request(root: Path, key: Str, command: List<Text>, options: Run) -> u8 {
   run.answer(store.open_or_create(root, key), request, given, options.check)
 }
 
+fn open_key(root: Path, key: Str) -> store.Slot {
+  store.open(root, store.name_of(key)) else fail Problem.no_such_key
+}
+
 fn dispatch() -> u8 {
   once = cli.read<Once>("once")
   root = records_folder(once.dir)
   match once.action {
-    :run(key, command, options) => run_request(root, key, command_words(command), options)
+    :run(key, command, options) => return run_request(root, key, command_words(command), options)
+    :list(options) => if not inspect.list(root, options.unknown) { return problem.broken_exit_code }
+    :show(key, options) => {
+      slot = open_key(root, key)
+      if options.output { inspect.show_output(slot) } else { inspect.show(slot) }
+    }
   }
+
+  0
 }
 
 fn main() -> u8 {
@@ -79,7 +101,7 @@ fn main() -> u8 {
       cli.Error(usage) => cli.report(usage)
       settings.Invalid(setting) => problem.report(2, "{setting}")
       Problem(refusal) => problem.report(refusal.exit_code, refusal.message)
-      Damaged(file) => problem.report(problem.broken_exit_code, "{file.path} is damaged")
+      Damaged(file) => problem.report(problem.broken_exit_code, "{file}")
       io.Error(failure) => if failure.reason is :closed {
         141  // The reader has gone, as after `| head`.
       } else {

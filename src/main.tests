@@ -1,7 +1,7 @@
 // These tests run the real main on a simulated machine, where `send` is the command with an effect.
 import exec { Script }
 import tasks
-import server/scenarios { CommandResult, run_command, start_command, wait }
+import server/scenarios { CommandResult, run_command, start_command, wait, write_file }
 
 with scenarios
 
@@ -168,5 +168,63 @@ test "the check isn't run for a request that's new, completed or different" {
     interrupt("b")
     expect run_command("run --check absent b send more").exit_code == 121
     expect Exec.calls == [["send"], ["send"]]
+  })
+}
+
+// Returns what `list` prints, without its column of times.
+fn listed(options: Str = "") -> List<Text> {
+  run_command("list {options}").stdout.lines().map(line => {
+    var cells = line.split('\t').list()
+    _ = cells.remove(3)
+    cells.join(" | ")
+  })
+}
+
+test "list gives each request's state, oldest first" {
+  with_once(() => {
+    expect run_command("list") == CommandResult {}
+    _ = run_command("run 'tab\tbed' send 'red pens'")
+    interrupt("lost")
+    interrupt("lost", "--check absent")
+    _ = start_command("run -n busy send")
+    wait(200ms)
+    expect listed() == [
+      "tab\u{fffd}bed | completed | 1 | send 'red pens'",
+      "lost | unknown | 2 | send",
+      "busy | running | 1 | send",
+    ]
+    expect listed("--unknown") == ["lost | unknown | 2 | send"]
+  })
+}
+
+test "a damaged request is reported, hides no other and isn't run again" {
+  with_once(() => {
+    for key in ["a", "b"] { interrupt(key) }
+    path = "keys/{store.name_of("b")}/1.json"
+    write_file(path, "")
+    expect run_command("list").exit_code == 125 and listed() == ["a | unknown | 1 | send"]
+    damaged = run_command("run --check absent b send")
+    expect damaged.exit_code == 125 and damaged.stderr.contains("{path}\" is damaged")
+    expect times_sent() == 2
+  })
+}
+
+test "show gives the evidence, and the output that an interrupted attempt left" {
+  with_once(() => {
+    expect run_command("show a") == refusal(121, Problem.no_such_key.message)
+    interrupt("a")
+    expect run_command("show --output a")
+      == CommandResult { stdout: "sending\n", stderr: "low stock\n" }
+
+    _ = run_command("run --check absent a send")
+    lines =
+      run_command("show a").stdout.lines().map(line => "{line.cut_text("  ").1?.trim() else ""}")
+    expect lines[..4] == ["a", "completed", "2", "send"]
+    expect lines[5..] == [
+      "started",
+      "had no effect, says the check: absent",
+      "started",
+      "completed with exit status 3",
+    ]
   })
 }

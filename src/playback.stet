@@ -24,7 +24,7 @@ pub fn Playback.open(slot: Slot, attempt: Attempt) -> Playback {
 pub fn Playback.has_printed(self) -> Bool { @player.has_played() }
 
 // Prints all that has been recorded so far, and returns whether any of it was new.
-fn Playback.catch_up(edit self) -> Bool {
+pub fn Playback.catch_up(edit self) -> Bool {
   var is_new = false
   while @player.next() is some(chunk) {
     is_new = true

@@ -12,6 +12,7 @@ pub table Problem     | exit_code: u8 | message: Str {
   unknown             | 122           | "the outcome is unknown: an attempt was interrupted and isn't settled"
   interrupted         | 122           | "the attempt was interrupted, so its output is incomplete"
   no_verdict          | 122           | "the outcome is still unknown: the check gave no verdict"
+  no_such_key         | 121           | "refused: no request has that key"
 }
 
 // Prints the message on standard error, and returns the code.

@@ -16,6 +16,10 @@ import ./history { Entry, Event, History }
 // A file isn't as this program left it. Nothing is run or replayed on its word.
 pub data Damaged { path: Text }
 
+pub Damaged is Shown {
+  fn text(self) -> LogLine { "{@path} is damaged" }
+}
+
 // A key's folder, which stays in place until this is dropped.
 pub type Slot { path: Path, lock: io.Lock }
 
@@ -26,6 +30,29 @@ pub fn open_or_create(root: Path, key: Str) -> Slot {
   path: Path = "{root}/{name_of(key)}"
   io.make_folders(path)
   Slot { path, lock: io.Folder.open_to_edit(path).lock(shared: true) }
+}
+
+// Opens the folder with this name, or returns none if there isn't one.
+pub fn open(root: Path, name: Str) -> Slot? {
+  path: Path = "{root}/{name}"
+  folder = io.Folder.open_to_read(path) catch io.Error { reason: :missing, .. } { return none }
+  Slot { path, lock: folder.lock(shared: true) }
+}
+
+// Visits the name of each key's folder. One that fails is reported, and doesn't hide the others.
+// Returns whether all succeeded.
+pub fn each_name(root: Path, visit: fn(Str) fails io.Error | Damaged) -> Bool {
+  names = io.list_names(root) catch io.Error { reason: :missing, .. } { return true }
+  var is_whole = true
+  for name in names {
+    if codec.from_hex(name)?.size != 32 { continue }
+    visit(name) catch e {
+      Log.line("once: {e}")
+      is_whole = false
+    }
+  }
+
+  is_whole
 }
 
 pub fn Slot.entry_path(self, number: Int) -> Path { "{@path}/{number}.json" }

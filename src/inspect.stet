@@ -1,0 +1,89 @@
+// Shows an operator what's in the store.
+import io
+import printf
+import shlex
+import time
+import ./history { Event, History, Witness }
+import ./playback { Playback }
+import ./problem { Problem }
+import ./store { Slot, State, View }
+
+// Prints a line for each request, oldest first. Returns false if some couldn't be read.
+pub fn list(root: Path, only_unknown: Bool) -> Bool {
+  var rows = List<(Moment, Text)>()
+  is_whole = store.each_name(root, name => {
+    slot = store.open(root, name) else return
+    view = slot.look()
+    latest = view.history.entries.last() else return
+    if view.state is :unknown or not only_unknown { rows.push((latest.at, row(view, latest.at))) }
+  })
+
+  rows.sort()
+  for (_, line) in rows { io.write_stdout(line) }
+  is_whole
+}
+
+fn row(view: View, since: Moment) -> Text {
+  request = view.history.request() else panic("a history begins with a start")
+  cells = [
+    printable(request.key),
+    state_name(view.state),
+    "{view.history.attempt_count()}",
+    time_text(since),
+    command_text(request.command),
+  ]
+
+  "{cells.join("\t")}\n"
+}
+
+// Prints a request and all that has happened to it.
+pub fn show(slot: Slot) {
+  view = slot.look()
+  request = view.history.request() else fail Problem.no_such_key
+  var text = """
+    key      {printable(request.key)}
+    state    {state_name(view.state)}
+    attempt  {view.history.attempt_count()}
+    command  {command_text(request.command)}
+    input    sha256:{request.input_digest}
+
+    """
+  for entry in view.history.entries { text.add("{time_text(entry.at)}  {describe(entry.event)}\n") }
+  io.write_stdout(text)
+}
+
+// Prints whatever the latest attempt recorded, even if it was interrupted.
+pub fn show_output(slot: Slot) {
+  known = slot.read()
+  if known.latest() is some(:retired) { fail Problem.retired }
+  var recorded = Playback.open(slot, known.latest_attempt() else fail Problem.no_such_key)
+  _ = recorded.catch_up()
+}
+
+fn describe(event: Event) -> Text {
+  match event {
+    :started(_) => "started"
+    :completed(completion) => "completed with exit status {completion.exit_status}"
+    :happened(witness, substitute) =>
+      "happened, with exit status {substitute.exit_status}, says {witness_text(witness)}"
+    :no_effect(witness) => "had no effect, says {witness_text(witness)}"
+    :retired => "retired"
+  }
+}
+
+fn witness_text(witness: Witness) -> Text {
+  match witness {
+    :check(line) => "the check: {printable(line)}"
+    :operator => "an operator"
+    :runner => "its runner, which couldn't start it"
+  }
+}
+
+pub fn state_name(state: State) -> Text { state.name.replace("_", "-") }
+
+fn time_text(at: Moment) -> Text { time.format(Moment.from_ms(at.ms())) }
+
+fn command_text(words: [Text]) -> Text { printable(shlex.join(words.map(word => word[..]))) }
+
+// Keeps a caller's text from forging a line or a column, or controlling the terminal.
+pub fn printable(text: Str) -> Text { printf.replace_control_chars(text) }

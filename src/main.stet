@@ -3,11 +3,12 @@ import cli
 import io
 import settings
 import system
-import ./history { Request }
+import ./history { Request, Substitute }
 import ./input
 import ./inspect
 import ./problem { Problem }
 import ./run
+import ./settle
 import ./store { Damaged }
 
 // Runs a command at most once for each request key.
@@ -22,6 +23,8 @@ type Action =
   | run(key: Key, command: cli.Rest, Run)  // run a command, or replay its result to a duplicate
   | list(Listing)  // print each request's key, state, attempt number, time and command
   | show(key: Key, Show)  // print a request's history
+  | check(key: Key, line: Text)  // settle an unknown request with a check, and print the verdict
+  | settle(key: Key, Settle)  // settle an unknown request by hand, as "happened" or "no-effect"
 
 // An unset shell variable would otherwise give unrelated requests one key.
 type Key = Text where not it.is_empty(), "can't be empty"
@@ -40,6 +43,19 @@ data Listing {
 data Show {
   output: Bool,  // print what its latest attempt recorded instead, even if that's incomplete
 }
+
+data Settle {
+  finding: Finding,
+  attempt: Int?,      // the attempt that you looked into, if there has been more than one
+  status: u8?,        // the exit status for duplicates, in place of 0
+  output: cli.File?,  // a file with the output for duplicates, in place of none
+}
+  where finding is :happened or status is none and output is none,
+    "--status and --output are only for an effect that happened"
+
+Settle is cli.Cli { finding as "FINDING" }
+
+type Finding = happened | no_effect
 
 fn records_folder(dir: cli.File?) -> Path {
   dir?.path()
@@ -77,6 +93,25 @@ fn open_key(root: Path, key: Str) -> store.Slot {
   store.open(root, store.name_of(key)) else fail Problem.no_such_key
 }
 
+fn check_request(slot: store.Slot, line: Str) {
+  settled = settle.by_check(slot, settle.unknown_request(slot), line) else fail Problem.not_unknown
+  io.write_stdout(
+    if settled.latest() is some(:no_effect(_)) { "no-effect\n" } else { "happened\n" }
+  )
+}
+
+fn settle_request(slot: store.Slot, options: Settle) {
+  substitute: Substitute? = match options.finding {
+    :happened => Substitute {
+      exit_status: options.status else 0,
+      output: if options.output is some(file) { io.read(file.path()) } else { [] },
+    }
+    :no_effect => none
+  }
+
+  settle.by_hand(slot, options.attempt, substitute)
+}
+
 fn dispatch() -> u8 {
   once = cli.read<Once>("once")
   root = records_folder(once.dir)
@@ -87,6 +122,8 @@ fn dispatch() -> u8 {
       slot = open_key(root, key)
       if options.output { inspect.show_output(slot) } else { inspect.show(slot) }
     }
+    :check(key, line) => check_request(open_key(root, key), line)
+    :settle(key, options) => settle_request(open_key(root, key), options)
   }
 
   0

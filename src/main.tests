@@ -228,3 +228,68 @@ test "show gives the evidence, and the output that an interrupted attempt left" 
     ]
   })
 }
+
+const done = CommandResult {}
+
+test "an operator can say that the effect happened, and what duplicates get" {
+  with_once(() => {
+    interrupt("a")
+    write_file("receipt", "by phone")
+    expect run_command("settle a happened --status 4 --output receipt") == done
+    expect run_command("run a send")
+      == CommandResult { exit_code: 4, stdout: "by phone", stderr: settled_note }
+    expect run_command("settle a no-effect") == refusal(121, Problem.not_unknown.message)
+    expect times_sent() == 1
+  })
+}
+
+test "an operator's finding of no effect covers just the attempt that it's about" {
+  with_once(() => {
+    interrupt("a")
+    expect run_command("settle a no-effect --status 1").exit_code == 2
+    expect run_command("settle a no-effect") == done
+    interrupt("a")
+    expect run_command("settle a no-effect") == refusal(121, Problem.which_attempt.message)
+    expect run_command("settle a no-effect --attempt 1")
+      == refusal(121, Problem.stale_attempt.message)
+    expect run_command("settle a no-effect --attempt 2") == done
+    expect run_command("run a send") == sent and times_sent() == 3
+  })
+}
+
+test "an operator can run a check without running the command" {
+  with_once(() => {
+    for key in ["a", "b"] { interrupt(key) }
+    expect run_command("check a broken") == refusal(122, Problem.no_verdict.message)
+    expect run_command("check a absent") == CommandResult { stdout: "no-effect\n" }
+    expect run_command("check b found") == CommandResult { stdout: "happened\n" }
+    expect listed() == ["a | no-effect | 1 | send", "b | happened | 1 | send"]
+    expect times_sent() == 2
+  })
+}
+
+test "only an unknown request can be settled" {
+  line = each("settle a no-effect", "settle a happened", "check a absent")
+  with_once(() => {
+    expect run_command(line) == refusal(121, Problem.no_such_key.message)
+    runner = start_command("run -n a send")
+    wait(200ms)
+    expect run_command(line) == refusal(121, Problem.still_running.message)
+    expect runner.wait_for_exit(1m) == 3
+    expect run_command(line) == refusal(121, Problem.not_unknown.message)
+    expect Exec.calls == [["send"]]
+  })
+}
+
+test "of two operators who disagree, one is refused" {
+  with_once(() => {
+    interrupt("a")
+    (yes, no) = simulate(only: [], () => {
+      tasks.all(() => run_command("settle a happened"), () => run_command("settle a no-effect"))
+    })
+
+    (winner, loser) = if yes == done { ("happened", no) } else { ("no-effect", yes) }
+    expect loser == refusal(121, Problem.not_unknown.message)
+    expect listed() == ["a | {winner} | 1 | send"]
+  })
+}

@@ -13,6 +13,10 @@ pub table Problem     | exit_code: u8 | message: Str {
   interrupted         | 122           | "the attempt was interrupted, so its output is incomplete"
   no_verdict          | 122           | "the outcome is still unknown: the check gave no verdict"
   no_such_key         | 121           | "refused: no request has that key"
+  still_running       | 121           | "refused: the request is still running"
+  not_unknown         | 121           | "refused: the request's outcome is already known"
+  which_attempt       | 121           | "refused: the request has had several attempts, so name the latest with --attempt"
+  stale_attempt       | 121           | "refused: that isn't the request's latest attempt"
 }
 
 // Prints the message on standard error, and returns the code.

@@ -48,3 +48,34 @@ pub fn by_check(slot: Slot, known: History, check: Str) -> History? {
 
   slot.append(known, event)
 }
+
+// Returns the history of a request whose outcome is unknown, and refuses any other.
+pub fn unknown_request(slot: Slot) -> History {
+  claim if succeeds { result.latest() is some(:started(_)) }
+
+  view = slot.look()
+  match view.state {
+    :unknown => view.history
+    :unused => fail Problem.no_such_key
+    :running => fail Problem.still_running
+    :completed | :happened | :no_effect => fail Problem.not_unknown
+    :retired => fail Problem.retired
+  }
+}
+
+// Saves an operator's finding: what duplicates get if the effect happened, or none if it didn't.
+// The finding is about the attempt that they looked into, and a retry may have followed that one.
+pub fn by_hand(slot: Slot, attempt_number: Int?, substitute: Substitute?) {
+  known = unknown_request(slot)
+  if (attempt_number else 1) != known.attempt_count() {
+    fail if attempt_number is none { Problem.which_attempt } else { Problem.stale_attempt }
+  }
+
+  event: Event = if substitute is some(given) {
+    :happened(:operator, given)
+  } else {
+    :no_effect(:operator)
+  }
+
+  _ = slot.append(known, event) else fail Problem.not_unknown
+}

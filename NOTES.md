@@ -29,4 +29,6 @@
 - Several duplicates may run the check at once. The first verdict counts. A check has no time limit.
 - If the caller's reader goes away, the command still runs to its end, and the call exits with 141.
 - If the disk fills or fails, the command still runs to its end, and the outcome is unknown.
+- A request's age counts from its outcome. `retire --older-than` passes over a key that's in use.
+- Retiring keeps a key's history, with its command line and any output that a settlement supplied.
 - A damaged record or recording fails with 125. It's never a reason to run the command again.

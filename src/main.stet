@@ -7,6 +7,7 @@ import ./history { Request, Substitute }
 import ./input
 import ./inspect
 import ./problem { Problem }
+import ./retire
 import ./run
 import ./settle
 import ./store { Damaged }
@@ -25,6 +26,8 @@ type Action =
   | show(key: Key, Show)  // print a request's history
   | check(key: Key, line: Text)  // settle an unknown request with a check, and print the verdict
   | settle(key: Key, Settle)  // settle an unknown request by hand, as "happened" or "no-effect"
+  // discard a finished request's output, and refuse its key from now on
+  | retire(key: Key?, Retire)
 
 // An unset shell variable would otherwise give unrelated requests one key.
 type Key = Text where not it.is_empty(), "can't be empty"
@@ -56,6 +59,13 @@ data Settle {
 Settle is cli.Cli { finding as "FINDING" }
 
 type Finding = happened | no_effect
+
+data Retire {
+  older_than: Age?,  // in place of one key, all that finished at least this long ago, such as 720h
+  forget: Bool,      // free the key too, so that a late retry would run the command again
+}
+
+type Age = Duration where it >= 0s, "can't be negative"
 
 fn records_folder(dir: cli.File?) -> Path {
   dir?.path()
@@ -124,6 +134,13 @@ fn dispatch() -> u8 {
     }
     :check(key, line) => check_request(open_key(root, key), line)
     :settle(key, options) => settle_request(open_key(root, key), options)
+    :retire(key, options) => match (key, options.older_than) {
+      (some(named), none) => retire.by_key(root, named, options.forget)
+      (none, some(age)) => if not retire.by_age(root, age, options.forget) {
+        return problem.broken_exit_code
+      }
+      else => fail cli.invalid("once", "retire needs either a key or --older-than")
+    }
   }
 
   0

@@ -17,6 +17,8 @@ pub table Problem     | exit_code: u8 | message: Str {
   not_unknown         | 121           | "refused: the request's outcome is already known"
   which_attempt       | 121           | "refused: the request has had several attempts, so name the latest with --attempt"
   stale_attempt       | 121           | "refused: that isn't the request's latest attempt"
+  in_use              | 121           | "refused: the key is in use"
+  unsettled           | 121           | "refused: the request has no outcome, so settle it first"
 }
 
 // Prints the message on standard error, and returns the code.

@@ -5,13 +5,16 @@
 //   ID.output            An attempt's recorded output.
 //   ID.lock              Locked for as long as that attempt's runner or command is alive.
 //
-// Whoever uses a folder holds a shared lock on it.
+// Whoever uses a folder holds a shared lock on it, and whoever retires it holds an exclusive one.
 import codec
 import io
 import json
 import sha256
 import system
 import ./history { Entry, Event, History }
+
+// Long enough for a listing or a short replay to let go of a folder.
+const glance = 1s
 
 // A file isn't as this program left it. Nothing is run or replayed on its word.
 pub data Damaged { path: Text }
@@ -27,16 +30,39 @@ pub fn name_of(key: Str) -> Text { codec.hex(sha256.sha256(system.raw_name_bytes
 
 // Opens a key's folder, and makes it if the key is new.
 pub fn open_or_create(root: Path, key: Str) -> Slot {
-  path: Path = "{root}/{name_of(key)}"
-  io.make_folders(path)
-  Slot { path, lock: io.Folder.open_to_edit(path).lock(shared: true) }
+  name = name_of(key)
+  loop {
+    io.make_folders("{root}/{name}", durable: false)
+    slot = open(root, name) else continue
+
+    // Only now is it certain which folder has the name that has to last.
+    io.sync(root)
+    return slot
+  }
 }
 
 // Opens the folder with this name, or returns none if there isn't one.
 pub fn open(root: Path, name: Str) -> Slot? {
   path: Path = "{root}/{name}"
   folder = io.Folder.open_to_read(path) catch io.Error { reason: :missing, .. } { return none }
-  Slot { path, lock: folder.lock(shared: true) }
+  slot_if_in_place(path, folder, folder.lock(shared: true))
+}
+
+pub data InUse {}
+
+// Like `open`, but keeps everyone else out.
+pub fn open_alone(root: Path, name: Str) -> Slot? {
+  path: Path = "{root}/{name}"
+  folder = io.Folder.open_to_edit(path) catch io.Error { reason: :missing, .. } { return none }
+  lock = folder.lock(wait: glance) catch io.Error { reason: :busy, .. } { fail InUse {} }
+  slot_if_in_place(path, folder, lock)
+}
+
+// The key may have been forgotten during the wait for its lock, which then guards nothing.
+fn slot_if_in_place(path: Path, folder: io.Folder, take lock: io.Lock) -> Slot? {
+  locked = try folder.stat()
+  named = try io.stat(path)
+  if named.is_same_file(locked) { Slot { path, lock } } else { none }
 }
 
 // Visits the name of each key's folder. One that fails is reported, and doesn't hide the others.
@@ -164,4 +190,27 @@ pub fn Slot.prepare_attempt(self) -> AttemptFiles {
 pub fn Slot.abandon_attempt(self, take files: AttemptFiles) {
   io.remove(@output_path(files.id), durable: false)
   io.remove(@lock_path(files.id), durable: false)
+}
+
+// Removes all but the history. The slot has to be from `open_alone`.
+pub fn Slot.remove_attempt_files(self, known: History) {
+  proved require known.latest() is some(:retired)
+
+  for name in io.list_names(@path) {
+    if not name.ends_with(".json") { io.remove("{@path}/{name}", durable: false) }
+  }
+
+  io.sync(@path)
+}
+
+// Removes the folder, which frees the key. The slot has to be from `open_alone`.
+pub fn Slot.forget(self, root: Path, known: History) {
+  proved require known.latest() is some(:retired)
+
+  // It's moved aside in one step, since the first part of a history could pass for all of it.
+  aside: Path = "{root}/.once-forgotten"
+  _turn = io.lock("{root}/")
+  io.remove_tree(aside, durable: false)
+  io.rename(@path, aside)
+  io.remove_tree(aside, durable: false)
 }

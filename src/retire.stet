@@ -1,0 +1,60 @@
+// Retires keys whose outcome is known. A retired key loses its recorded output and refuses every
+// later call, unless it's also forgotten.
+import io
+import ./history { History }
+import ./inspect
+import ./problem { Problem }
+import ./store { InUse, Slot }
+
+// Whether the request has had a known outcome for at least `age`. Retiring it doesn't reset that.
+pub fn is_due(known: History, now: Moment, age: Duration) -> Bool {
+  latest = known.entries.last_where(entry => entry.event is not :retired) else return false
+  latest.event is not :started(_) and now - latest.at >= age
+}
+
+pub fn by_key(root: Path, key: Str, forgets: Bool) {
+  slot = store.open_alone(root, store.name_of(key)) catch InUse(_) { fail Problem.in_use }
+  found = slot else fail Problem.no_such_key
+  known = found.read()
+  match known.latest() {
+    none => fail Problem.no_such_key
+    some(:started(_)) => fail Problem.unsettled
+    some(_) => retire(root, found, known, forgets)
+  }
+}
+
+// Retires each key that's due and isn't in use. Returns false if some couldn't be read or changed.
+pub fn by_age(root: Path, age: Duration, forgets: Bool) -> Bool {
+  now = Clock.now()
+  store.each_name(root, name => {
+    // Looking first spares the keys that aren't due from being locked, or waited for.
+    if not looks_due(root, name, now, age) { return }
+    slot = (store.open_alone(root, name) catch InUse(_) { none }) else return
+    known = slot.read()
+    if is_due(known, now, age) { retire(root, slot, known, forgets) }
+  })
+}
+
+fn looks_due(root: Path, name: Str, now: Moment, age: Duration) -> Bool {
+  slot = store.open(root, name) else return false
+  is_due(slot.read(), now, age)
+}
+
+// Prints the key, unless there was nothing new to do. It also finishes an interrupted retirement.
+fn retire(root: Path, slot: Slot, known: History, forgets: Bool) {
+  proved require known.latest() is some(:completed(_) | :happened(_, _) | :no_effect(_) | :retired)
+
+  was_retired = known.latest() is some(:retired)
+  retired = if was_retired {
+    known
+  } else {
+    slot.append(known, :retired)
+      else fail io.error(slot.entry_path(known.entries.size + 1), :exists)
+  }
+
+  slot.remove_attempt_files(retired)
+  if forgets { slot.forget(root, retired) }
+
+  request = known.request() else panic("a history begins with a start")
+  if forgets or not was_retired { io.write_stdout("{inspect.printable(request.key)}\n") }
+}

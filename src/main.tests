@@ -2,7 +2,8 @@
 import exec { Script }
 import tasks
 import server/scenarios {
-  CommandResult, count_files_containing, move_clock, run_command, start_command, wait, write_file,
+  CommandResult, count_files_containing, move_clock, power_loss, set_disk_fault, run_command,
+  start_command, wait, write_file,
 }
 
 with scenarios
@@ -352,5 +353,84 @@ test "callers that arrive while a key is being forgotten run it at most once mor
     results = simulate(only: [], () => tasks.map(lines, line => run_command(line)))
     expect results[1..] == [sent, sent]
     expect times_sent() <= if results[0].exit_code == 0 { 2 } else { 1 }
+  })
+}
+
+// Whether a caller got the command's own result. A simulation may make the command exit with 1.
+fn is_completed(result: CommandResult) -> Bool { result.exit_code is 1 | 3 }
+
+test "whatever fails, a request is sent at most once, and a result that was given lasts" {
+  set_time_limit(120s)
+  with_once(() => {
+    results = simulate(() => tasks.map_index(2, _ => run_command("run a send", input: "3")))
+    wait(10s)
+    power_loss()
+    retry = run_command("run a send", input: "3")
+    expect times_sent() <= 1
+    expect is_completed(retry) or retry == unknown
+    for result in results {
+      if is_completed(result) { expect retry == result }
+    }
+  })
+}
+
+test "whatever fails, each repeat follows a check of its own" {
+  set_time_limit(120s)
+  with_once(() => {
+    interrupt("a")
+    _ = simulate(() => run_command("run --check absent a send"))
+    wait(10s)
+    power_loss()
+    expect is_completed(run_command("run --check absent a send"))
+    for at, words in Exec.calls {
+      if at > 0 and words[0] == "send" { expect Exec.calls[at - 1][0] == "/bin/sh" }
+    }
+  })
+}
+
+test "whatever fails, settling happens completely or not at all" {
+  set_time_limit(120s)
+  with_once(() => {
+    interrupt("a")
+    _ = simulate(() => run_command("settle a happened --status 4"))
+    before = run_command("run a send")
+    expect before == unknown or before == CommandResult { exit_code: 4, stderr: settled_note }
+    power_loss()
+    expect run_command("run a send") == before and times_sent() == 1
+  })
+}
+
+test "whatever fails, a retirement leaves the result or a refusal, and can be finished" {
+  set_time_limit(120s)
+  with_once(() => {
+    _ = run_command("run a send")
+    _ = simulate(() => run_command("retire a"))
+    expect [sent, refusal(121, Problem.retired.message)].has(run_command("run a send"))
+    expect run_command("retire a").exit_code == 0
+    power_loss()
+    expect listed() == ["a | retired | 1 | send"] and times_sent() == 1
+  })
+}
+
+test "whatever fails, forgetting leaves no part of a history" {
+  set_time_limit(120s)
+  with_once(() => {
+    _ = run_command("run a send")
+    _ = simulate(() => run_command("retire --forget a"))
+    expect listed() is [] | ["a | completed | 1 | send"] | ["a | retired | 1 | send"]
+    expect run_command("retire --forget --older-than 0s").exit_code == 0
+    expect run_command("run a send more") == sent
+  })
+}
+
+test "a disk that fills lets the command finish, and leaves its outcome unknown" {
+  with_once(() => {
+    runner = start_command("run -n a send")
+    wait(500ms)
+    set_disk_fault(:full)
+    expect runner.wait_for_exit(1m) == 122
+    expect runner.stderr().contains("it exited with 3, but its output wasn't recorded")
+    set_disk_fault(:ok)
+    expect run_command("run a send") == unknown and Exec.signals == []
   })
 }

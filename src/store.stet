@@ -69,6 +69,10 @@ fn slot_if_in_place(path: Path, folder: io.Folder, take lock: io.Lock) -> Slot? 
 // Returns whether all succeeded.
 pub fn each_name(root: Path, visit: fn(Str) fails io.Error | Damaged) -> Bool {
   names = io.list_names(root) catch io.Error { reason: :missing, .. } { return true }
+
+  // A process that was killed while forgetting a key may not have synced its absence.
+  io.sync(root)
+
   var is_whole = true
   for name in names {
     if codec.from_hex(name)?.size != 32 { continue }

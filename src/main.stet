@@ -3,14 +3,27 @@ import cli
 import io
 import settings
 import system
+import ./command
 import ./history { Request, Substitute }
 import ./input
 import ./inspect
+import ./playback
 import ./problem { Problem }
 import ./retire
 import ./run
 import ./settle
 import ./store { Damaged }
+
+// The command is only executed by the process that has just created its start entry, and for the
+// request that the entry names.
+claim before command.execute(request, _, _, _) {
+  last store.Slot.append(_, _, event) returned some(_)
+    and event is :started(attempt)
+    and attempt.request == request
+}
+
+claim before command.execute(_, _, _, _) { not command.execute called }
+claim never uses programs except [command.execute, settle.ask, playback.Playback.write_errors]
 
 // Runs a command at most once for each request key.
 data Once {
@@ -92,10 +105,10 @@ fn command_words(rest: cli.Rest) -> List<Text> {
   words
 }
 
-fn run_request(root: Path, key: Str, command: List<Text>, options: Run) -> u8 {
+fn run_request(root: Path, key: Str, words: List<Text>, options: Run) -> u8 {
   io.make_folders(root)
   given = if options.no_input { input.empty() } else { input.from_stdin(root) }
-  request = Request { key, command, input_digest: given.digest }
+  request = Request { key, command: words, input_digest: given.digest }
   run.answer(store.open_or_create(root, key), request, given, options.check)
 }
 
@@ -126,7 +139,7 @@ fn dispatch() -> u8 {
   once = cli.read<Once>("once")
   root = records_folder(once.dir)
   match once.action {
-    :run(key, command, options) => return run_request(root, key, command_words(command), options)
+    :run(key, rest, options) => return run_request(root, key, command_words(rest), options)
     :list(options) => if not inspect.list(root, options.unknown) { return problem.broken_exit_code }
     :show(key, options) => {
       slot = open_key(root, key)

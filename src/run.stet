@@ -5,12 +5,35 @@ import ./history { Attempt, Completion, Event, History, Request }
 import ./input { Input }
 import ./playback { Playback }
 import ./problem { Problem }
-import ./recording { Recorder }
+import ./recording { Player, Recorder }
 import ./settle
 import ./store { AttemptFiles, Slot }
 
 // Returns the exit status for the caller.
 pub fn answer(slot: Slot, request: Request, given: Input, check: Text?) -> u8 {
+  // A check only runs when the key was last seen to be unknown, and not running.
+  claim before settle.by_check(_, checked, _) {
+    last Slot.look returned seen and seen.state is :unknown and identical(seen.history, checked)
+  }
+
+  // Nothing is run, checked or printed for a request that differs from the key's first.
+  claim before Playback.open(_, _) {
+    last Slot.look returned seen and seen.history.is_for(request)
+  }
+
+  claim before settle.by_check(_, checked, _) { checked.is_for(request) }
+  claim if succeeds {
+    last Slot.look returned seen and seen.history.is_for(request)
+  }
+
+  // A duplicate of a completed request gets the saved status, from a recording that's intact.
+  claim if succeeds {
+    last Slot.look returned seen
+      and if seen.history.latest() is some(:completed(completion)) {
+        result == completion.exit_status and Player.verify(seal: completion.seal) returned _
+      }
+  }
+
   // It only goes round again when the history has moved on.
   loop {
     view = slot.look()
@@ -63,6 +86,8 @@ fn follow(slot: Slot, started: History, attempt: Attempt) -> u8? {
 
 // Returns none if another caller took the key first.
 fn try_to_run(slot: Slot, known: History, request: Request, given: Input) -> u8? {
+  proved require known.latest() is none | some(:no_effect(_)) and known.is_for(request)
+
   files = slot.prepare_attempt()
   attempt = Attempt { request, id: files.id }
   var live = Playback.open(slot, attempt)
@@ -94,6 +119,17 @@ fn record(
   given: Input,
   take files: AttemptFiles,
 ) -> Ending {
+  proved require started.latest() is some(:started(_))
+
+  // What's saved is the command's own exit status, or "no effect" only if it never started.
+  claim before Slot.append(_, _, saved) {
+    last command.execute returned ended and match saved {
+      :completed(completion) => ended == :exited(completion.exit_status)
+      :no_effect(_) => ended is :not_started(_, _)
+      :started(_) | :happened(_, _) | :retired => false
+    }
+  }
+
   var recorder = Recorder.new(files.output)
   var ending = command.execute(request, given, files.lock, edit recorder)
   save_outcome(slot, started, ending, recorder) catch e {
@@ -104,6 +140,8 @@ fn record(
 }
 
 fn save_outcome(slot: Slot, started: History, ending: Ending, recorder: Recorder) {
+  proved require started.latest() is some(:started(_))
+
   outcome: Event = match ending {
     :exited(exit_status) => :completed(Completion { exit_status, seal: recorder.seal() })
     :not_started(_, _) => :no_effect(:runner)

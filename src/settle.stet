@@ -39,6 +39,11 @@ fn ask(check: Str, key: Str) -> Verdict? {
 pub fn by_check(slot: Slot, known: History, check: Str) -> History? {
   proved require known.latest() is some(:started(_))
 
+  // "No effect" is only saved if the check said so, and only for the attempt that it was run for.
+  claim before Slot.append(_, seen, saved) {
+    identical(seen, known) and (saved is not :no_effect(_) or last ask returned some(:no_effect))
+  }
+
   request = known.request() else panic("a history begins with a start")
   event: Event = match ask(check, request.key) {
     some(:happened(output)) => :happened(:check(check), Substitute { exit_status: 0, output })
@@ -52,6 +57,9 @@ pub fn by_check(slot: Slot, known: History, check: Str) -> History? {
 // Returns the history of a request whose outcome is unknown, and refuses any other.
 pub fn unknown_request(slot: Slot) -> History {
   claim if succeeds { result.latest() is some(:started(_)) }
+  claim if succeeds {
+    last Slot.look returned seen and seen.state is :unknown and identical(seen.history, result)
+  }
 
   view = slot.look()
   match view.state {
@@ -66,6 +74,12 @@ pub fn unknown_request(slot: Slot) -> History {
 // Saves an operator's finding: what duplicates get if the effect happened, or none if it didn't.
 // The finding is about the attempt that they looked into, and a retry may have followed that one.
 pub fn by_hand(slot: Slot, attempt_number: Int?, substitute: Substitute?) {
+  claim before Slot.append(_, seen, saved) {
+    last unknown_request returned found
+      and identical(seen, found)
+      and (saved is :no_effect(_)) == (substitute is none)
+  }
+
   known = unknown_request(slot)
   if (attempt_number else 1) != known.attempt_count() {
     fail if attempt_number is none { Problem.which_attempt } else { Problem.stale_attempt }

@@ -434,3 +434,10 @@ test "a disk that fills lets the command finish, and leaves its outcome unknown"
     expect run_command("run a send") == unknown and Exec.signals == []
   })
 }
+
+test "a terminal isn't waited on, and counts as no input" {
+  with_once(() => {
+    expect start_command("run a send", has_terminal: true).wait_for_exit(1m) == 3
+    expect run_command("run a send") == sent and times_sent() == 1
+  })
+}

@@ -60,3 +60,12 @@ printf x >> "$(echo keys/"$(printf bytes | sha256sum | cut -c1-64)"/*.output)"
 expect_exit 125 run bytes sh -c "$copy" < in
 expect_file out ""
 expect_file effects ran
+
+# The records go in --dir, $ONCE_DIR, $XDG_STATE_HOME or $HOME, whichever comes first.
+expect_exit 0 --dir option run place true
+unset ONCE_DIR XDG_STATE_HOME
+(export XDG_STATE_HOME="$PWD/state" HOME="$PWD/home"; expect_exit 0 run place true)
+(export HOME="$PWD/home"; expect_exit 0 run place true)
+for folder in option state/once home/.local/state/once; do
+  expect_exit 0 --dir "$folder" show place
+done

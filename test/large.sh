@@ -1,0 +1,25 @@
+#!/bin/sh
+# Passes 256 MiB through the built program, $PROGRAM, and a key of the longest size that Linux allows.
+set -eu
+export ONCE_DIR="$PWD/keys"
+
+head -c 256M /dev/urandom > in
+for _ in 1 2; do
+  cat in | "$PROGRAM" run large sh -c 'echo ran >> effects; cat' > out
+  cmp in out
+done
+[ "$(cat effects)" = ran ]
+
+# The very last byte of the input counts.
+code=0
+(cat in; printf x) | "$PROGRAM" run large sh -c 'echo ran >> effects; cat' 2> err || code=$?
+[ "$code" = 121 ]
+
+"$PROGRAM" retire large > out
+[ "$(du -sk keys | cut -f1)" -lt 1000 ]
+
+# The command gets the key in a variable, whose name counts toward the limit of 128 KiB.
+key=$(head -c 131062 /dev/zero | tr '\0' k)
+for _ in 1 2; do
+  [ "$("$PROGRAM" run -n "$key" sh -c 'echo ${#ONCE_KEY}')" = 131062 ]
+done

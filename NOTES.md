@@ -26,9 +26,11 @@
 - An attempt with no outcome counts as running while any process that it started has descriptor 100.
 - A duplicate that has printed part of an attempt exits with 122 if that attempt is interrupted, even
   with `--check`, so that one call never prints output from two attempts. Call it again.
-- Several duplicates may run the check at once. The first verdict counts. A check has no time limit.
+- Several duplicates may run the check at once. The first verdict counts. A check has no time limit,
+  gets no input, and writes to its caller's standard error.
 - If the caller's reader goes away, the command still runs to its end, and the call exits with 141.
 - If the disk fills or fails, the command still runs to its end, and the outcome is unknown.
 - A request's age counts from its outcome. `retire --older-than` passes over a key that's in use.
 - Retiring keeps a key's history, with its command line and any output that a settlement supplied.
+- A key can have at most 131,062 bytes, since Linux has to pass it in `ONCE_KEY`.
 - A damaged record or recording fails with 125. It's never a reason to run the command again.

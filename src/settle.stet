@@ -21,6 +21,10 @@ pub fn verdict_of(status: exec.ExitStatus, printed: [u8]) -> Verdict? {
 
 // Runs a shell line that knows whether the key's effect happened. Returns none if it can't tell.
 fn ask(check: Str, key: Str) -> Verdict? {
+  claim if result is not none {
+    last exec.run returned ran and result == verdict_of(ran.status, ran.unchecked_output)
+  }
+
   options = exec.Start {
     error: :inherit,
     env: [exec.Variable { name: "ONCE_KEY", value: key }],

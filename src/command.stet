@@ -6,6 +6,8 @@ import tasks
 import ./history { Request }
 import ./input { Input }
 import ./recording { Chunk, Recorder, Stream }
+import ./store { AttemptFiles }
+import ./survivors
 
 // How long a command has between SIGTERM and SIGKILL once its runner has died.
 const grace = 5s
@@ -23,8 +25,13 @@ pub type Ending =
   | cut_off(reason: Text)
 
 // Runs the command until it has exited and its streams have closed.
-pub fn execute(request: Request, given: Input, lock: io.File, edit recorder: Recorder) -> Ending {
-  child = match start(request, given, lock) catch e { return :not_started(125, "{e}") } {
+pub fn execute(
+  request: Request,
+  given: Input,
+  files: AttemptFiles,
+  edit recorder: Recorder,
+) -> Ending {
+  child = match start(request, given, files) catch e { return :not_started(125, "{e}") } {
     :started(started) => started
     :not_runnable => return :not_started(126, "it isn't a program")
     :failed(:missing) => return :not_started(127, "no such program")
@@ -47,14 +54,18 @@ pub fn execute(request: Request, given: Input, lock: io.File, edit recorder: Rec
   }
 }
 
-fn start(request: Request, given: Input, lock: io.File) -> exec.StartResult {
-  shared_lock = descriptor_of(lock)
+fn start(request: Request, given: Input, files: AttemptFiles) -> exec.StartResult {
+  shared_lock = descriptor_of(files.lock)
   stdin = if given.file is some(file) { some(descriptor_of(file)) } else { none }
   options = exec.Start {
     input: if stdin is some(file) { :conn(file.id()) } else { :discard },
     output: :pipe,
     error: :pipe,
-    env: [exec.Variable { name: "ONCE_KEY", value: request.key }],
+    env: [
+      exec.Variable { name: "ONCE_KEY", value: request.key },
+      survivors.marking_variable(files.id),
+    ],
+    limits: survivors.marking_limits(files.id),
     // If this process dies, the command's whole tree is stopped, and keeps the lock until it's
     // gone. So no check can report "no effect" while the effect may still come.
     group: :tree_until_exit,

@@ -7,23 +7,41 @@ import ./history { Event, History, Witness }
 import ./playback { Playback }
 import ./problem { Problem }
 import ./store { Slot, State, View }
+import ./survivors
 
 // Prints a line for each request, oldest first. Returns false if some couldn't be read.
 pub fn list(root: Path, only_unknown: Bool) -> Bool {
-  var rows = List<(Moment, Text)>()
+  var rows = List<(Moment, Text)>(), unlocked = List<(Text, View)>()
   is_whole = store.each_name(root, name => {
     slot = store.open(root, name) else return
-    view = slot.look()
-    latest = view.history.entries.last() else return
-    if view.state is :unknown or not only_unknown { rows.push((latest.at, row(view, latest.at))) }
+    view = slot.look_by_lock()
+    if view.unknown_attempt() is some(attempt) {
+      unlocked.push((attempt.id, view))
+    } else if view.state is not :unused and not only_unknown {
+      rows.push(row(view))
+    }
   })
+
+  // One census does for all of them.
+  if not unlocked.is_empty() {
+    census = survivors.census()
+    for (attempt_id, view) in unlocked {
+      if census.survivor_of(attempt_id) is none {
+        rows.push(row(view))
+      } else if not only_unknown {
+        rows.push(row(View { ..view, state: :running }))
+      }
+    }
+  }
 
   rows.sort()
   for (_, line) in rows { io.write_stdout(line) }
   is_whole
 }
 
-fn row(view: View, since: Moment) -> Text {
+// Returns a request's line, after the time to sort it by.
+fn row(view: View) -> (Moment, Text) {
+  since = view.history.entries.last()?.at else panic("the key has been used")
   request = view.history.request() else panic("a history begins with a start")
   cells = [
     printable(request.key),
@@ -33,7 +51,7 @@ fn row(view: View, since: Moment) -> Text {
     command_text(request.command),
   ]
 
-  "{cells.join("\t")}\n"
+  (since, "{cells.join("\t")}\n")
 }
 
 // Prints a request and all that has happened to it.
@@ -48,6 +66,12 @@ pub fn show(slot: Slot) {
     input    sha256:{request.input_digest}
 
     """
+  if view.state is :running
+      and view.history.latest_attempt() is some(attempt)
+      and survivors.find(attempt.id) is some(pid) {
+    text.add("process  {pid}\n")
+  }
+
   for entry in view.history.entries { text.add("{time_text(entry.at)}  {describe(entry.event)}\n") }
   io.write_stdout(text)
 }

@@ -2,8 +2,8 @@
 import exec { Script }
 import tasks
 import server/scenarios {
-  CommandResult, count_files_containing, move_clock, power_loss, set_disk_fault, run_command,
-  start_command, wait, write_file,
+  CommandResult, count_files_containing, move_clock, power_loss, remove_file, set_disk_fault,
+  run_command, start_command, wait, write_file,
 }
 
 with scenarios
@@ -12,6 +12,7 @@ const sent = CommandResult { exit_code: 3, stdout: "sending\nreceipt 7\n", stder
 
 fn with_once(scene: fn()) {
   scenarios.run(main, autostart: false, settings: ["ONCE_DIR=keys"], () => {
+    write_file("/proc/version", "Linux")
     Exec.register("send", Script {
       steps: [:stdout("sending\n"), :stderr("low stock\n"), :sleep(1s), :stdout("receipt 7\n")],
       code: 3,
@@ -439,5 +440,35 @@ test "a terminal isn't waited on, and counts as no input" {
   with_once(() => {
     expect start_command("run a send", has_terminal: true).wait_for_exit(1m) == 3
     expect run_command("run a send") == sent and times_sent() == 1
+  })
+}
+
+// Leaves a process of the latest attempt in /proc, with the variables that its command was given.
+fn leave_survivor() {
+  given = Exec.start_settings.last() else panic("nothing was started")
+  variables = given.env.map(variable => "{variable.name}={variable.value}\u{0}")
+  write_file("/proc/77/environ", variables.join(""))
+  write_file("/proc/77/limits", "")
+  write_file("/proc/77/stat", "77 (sh) S")
+}
+
+test "an attempt is running for as long as one of its processes is, even without the lock" {
+  with_once(() => {
+    for key in ["b", "a"] { interrupt(key) }
+    leave_survivor()
+    for line in ["settle a no-effect", "settle a happened", "check a absent"] {
+      expect run_command(line) == refusal(121, Problem.still_running.message)
+    }
+
+    expect listed() == ["b | unknown | 1 | send", "a | running | 1 | send"]
+    expect listed("--unknown") == ["b | unknown | 1 | send"]
+    expect run_command("show a").stdout.contains("\nprocess  77\n")
+
+    retry = start_command("run -n --check absent a send")
+    wait(5s)
+    expect retry.exit_code() is none
+    remove_file("/proc/77/stat")
+    expect retry.wait_for_exit(1s) == 122 and Exec.calls.size == 2
+    expect run_command("run --check absent a send") == sent
   })
 }

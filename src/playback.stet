@@ -6,6 +6,7 @@ import tasks
 import ./history { Attempt, Completion, Event, History }
 import ./recording { Player }
 import ./store { Slot }
+import ./survivors
 
 // A follower looks again soon after the command has written, and less often while it's quiet.
 const shortest_pause = 1ms
@@ -53,8 +54,12 @@ fn Playback.write_errors(edit self, bytes: [u8]) {
 // Prints the output as it arrives, until the attempt that `started` ends with is over. Returns its
 // outcome, or none if that's unknown. The last of the output may still be unprinted.
 pub fn Playback.follow(edit self, slot: Slot, started: History, attempt: Attempt) -> Event? {
-  var pause = shortest_pause
-  while slot.is_alive(attempt.id) and not slot.has_moved_on(started) {
+  var pause = shortest_pause, survivor: Int? = none
+  loop {
+    is_locked = slot.is_locked(attempt.id)
+    if slot.has_moved_on(started) { break }
+    if not is_locked { survivor = survivors.find(attempt.id, survivor) else break }
+
     pause = next_pause(pause, @catch_up())
     if tasks.sleep(pause) is not :woke { fail io.error(slot.output_path(attempt.id), :canceled) }
   }

@@ -131,7 +131,7 @@ fn record(
   }
 
   var recorder = Recorder.new(files.output)
-  var ending = command.execute(request, given, files.lock, edit recorder)
+  var ending = command.execute(request, given, files, edit recorder)
   save_outcome(slot, started, ending, recorder) catch e {
     ending = :cut_off("the command's end couldn't be saved: {e}")
   }

@@ -11,7 +11,8 @@ import io
 import json
 import sha256
 import system
-import ./history { Entry, Event, History }
+import ./history { Attempt, Entry, Event, History }
+import ./survivors
 
 // Long enough for a listing or a short replay to let go of a folder.
 const glance = 1s
@@ -138,23 +139,49 @@ pub type State = unused | running | unknown | completed | happened | no_effect |
 
 pub data View { state: State, history: History }
 
-pub fn Slot.look(self) -> View {
-  claim if succeeds {
-    match result.state {
-      :unused => result.history.latest() is none
-      :running | :unknown => result.history.latest() is some(:started(_))
-      :completed => result.history.latest() is some(:completed(_))
-      :happened => result.history.latest() is some(:happened(_, _))
-      :no_effect => result.history.latest() is some(:no_effect(_))
-      :retired => result.history.latest() is some(:retired)
-    }
+spec fn View.is_consistent(self) -> Bool {
+  match @state {
+    :unused => @history.latest() is none
+    :running | :unknown => @history.latest() is some(:started(_))
+    :completed => @history.latest() is some(:completed(_))
+    :happened => @history.latest() is some(:happened(_, _))
+    :no_effect => @history.latest() is some(:no_effect(_))
+    :retired => @history.latest() is some(:retired)
   }
+}
+
+pub fn Slot.look(self) -> View {
+  claim if succeeds { result.is_consistent() }
+
+  // An attempt is only unknown if its lock was free, and after that none of its processes was
+  // found.
+  claim before survivors.find(id, _) { last Slot.is_locked(_, id) returned false }
+  claim if succeeds and result.state is :unknown {
+    result.history.latest() is some(:started(attempt))
+      and last survivors.find(attempt.id, _) returned none
+  }
+
+  view = @look_by_lock()
+  if view.unknown_attempt() is some(attempt) and survivors.find(attempt.id) is not none {
+    return View { ..view, state: :running }
+  }
+
+  view
+}
+
+pub fn View.unknown_attempt(self) -> Attempt? {
+  if @state is :unknown and @history.latest() is some(:started(attempt)) { attempt } else { none }
+}
+
+// Like `look`, but an attempt that it calls unknown may still have processes without the lock.
+pub fn Slot.look_by_lock(self) -> View {
+  claim if succeeds { result.is_consistent() }
 
   loop {
     known = @read()
     state: State = match known.latest() {
       none => :unused
-      some(:started(attempt)) => if @is_alive(attempt.id) { :running } else { :unknown }
+      some(:started(attempt)) => if @is_locked(attempt.id) { :running } else { :unknown }
       some(:completed(_)) => :completed
       some(:happened(_, _)) => :happened
       some(:no_effect(_)) => :no_effect
@@ -167,9 +194,9 @@ pub fn Slot.look(self) -> View {
   }
 }
 
-// Whether an attempt's runner or command still exists. The kernel releases the lock however they
-// end, and nobody takes it again.
-pub fn Slot.is_alive(self, attempt_id: Str) -> Bool {
+// Whether an attempt's runner or command still holds its lock. The kernel releases that however
+// they end, and nobody takes it again.
+pub fn Slot.is_locked(self, attempt_id: Str) -> Bool {
   io.open(@lock_path(attempt_id)).lock(0s, shared: true) catch io.Error { reason: :busy, .. } {
     return true
   }

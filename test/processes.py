@@ -4,6 +4,7 @@ import os
 import random
 import signal
 import subprocess
+import sys
 import time
 from pathlib import Path
 
@@ -101,6 +102,67 @@ def test_no_check_runs_while_a_dead_runners_command_may_still_act():
         assert once(*words)[:2] == (0, b"")
         assert Path(key).read_text() == "ran\n"
         finish(runner)
+
+
+# README.md's check.
+CHECK = 'grep -qxF "$ONCE_KEY" orders; case $? in 0) echo happened;; 1) echo no-effect;; esac'
+
+
+def expect_helper_is_waited_for(key, kills_runner, options="", setup=":", wrapper=()):
+    """Kills the watcher of a Python command, whose helper gets no lock and sends the order late."""
+    Path("orders").touch()
+    script = f"{setup}; touch {key}-began; {wait_for(key + '-go')}; echo {key} >> orders"
+    command = (
+        "import os, subprocess\n"
+        f"with open('{key}-watcher', 'w') as file: file.write(str(os.getppid()))\n"
+        f"subprocess.run({[*wrapper, 'sh', '-c', script]!r}, {options})"
+    )
+    words = ["run", "--check", CHECK, key, sys.executable, "-c", command]
+    runner = start(*words)
+    wait_until(Path(f"{key}-began").exists)
+    os.kill(int(Path(f"{key}-watcher").read_text()), signal.SIGKILL)
+    if kills_runner:
+        runner.kill()
+    retry = start(*words)
+    try:
+        time.sleep(0.3)
+        refusal = (121, b"", b"once: refused: the request is still running\n")
+        assert once("settle", key, "no-effect") == refusal, key
+        assert b"\nattempt  1\n" in once("show", key)[1], key
+    finally:
+        Path(f"{key}-go").touch()
+    assert finish(retry)[:2] == (0, b""), key
+    assert Path("orders").read_text().split().count(key) == 1, key
+    assert finish(runner)[0] == (-signal.SIGKILL if kills_runner else 122), key
+
+
+def test_no_check_runs_while_a_helper_without_the_lock_may_still_act():
+    captured = "capture_output=True"
+    for both in (False, True):
+        expect_helper_is_waited_for(f"captured-{both}", both, captured)
+        expect_helper_is_waited_for(f"plain-{both}", both)
+    expect_helper_is_waited_for("cleared", True, captured + ", env={}, start_new_session=True")
+    expect_helper_is_waited_for("limited", True, captured, setup="ulimit -f 9999")
+    inner = [os.environ["PROGRAM"], "run", "-n", "inner"]
+    expect_helper_is_waited_for("nested", True, captured, wrapper=inner)
+
+
+def test_a_helper_that_keeps_moving_to_a_new_process_is_waited_for():
+    Path("orders").touch()
+    command = """
+import os, time
+watcher = os.getppid()
+if os.fork(): time.sleep(60)
+os.closerange(0, 200)
+os.kill(watcher, 9)
+for _ in range(300):
+    if os.fork(): os._exit(0)
+with open("orders", "a") as orders: orders.write("moving\\n")
+"""
+    words = ["run", "--check", CHECK, "moving", sys.executable, "-c", command]
+    assert once(*words)[0] == 122
+    assert once(*words)[:2] == (0, b"")
+    assert Path("orders").read_text().split().count("moving") == 1
 
 
 def test_killing_runners_at_random_never_repeats_an_effect():

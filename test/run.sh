@@ -46,6 +46,12 @@ expect_exit 121 run "$odd" sh -c 'printf %s%s "$ONCE_KEY" "$1"' sh "$(printf '..
 expect_file out 0022
 [ -z "$(find keys -perm /077)" ] || fail "others can read the records"
 
+# It keeps a real limit on file sizes too, and the mark of an attempt that it's nested in.
+(ulimit -S -f 5000; expect_exit 0 run limited sh -c 'ulimit -f')
+expect_file out 5000
+expect_exit 0 run outer "$PROGRAM" run inner sh -c 'set -- $ONCE_ATTEMPTS; echo $#'
+expect_file out 2
+
 # A missing program had no effect, so it's tried again. One that was killed may have had one.
 expect_exit 127 run missing ./later
 printf '#!/bin/sh\necho here\n' > later

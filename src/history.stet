@@ -27,7 +27,7 @@ pub type Event =
 
 pub data Entry { at: Moment, event: Event }
 
-pub Entry is Json { is_saved = true }
+pub Entry is Json
 
 // A key's entries, oldest first. The claims state the harm that `allows` has to prevent.
 pub type History { pub readonly entries: List<Entry> = [] }

@@ -28,7 +28,3 @@ test "what may follow each event" {
   expect allowed_after([:start, :clear, :start]) == [:complete, :happen, :clear]
   expect allowed_after([:start, :clear, :retire]) == []
 }
-
-test "an entry reads back as it was saved" (entry: Entry) {
-  expect json.decode_saved<Entry>(json.encode(entry)) == entry
-}

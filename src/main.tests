@@ -2,8 +2,8 @@
 import exec { Script }
 import tasks
 import server/scenarios {
-  CommandResult, count_files_containing, move_clock, power_loss, remove_file, set_disk_fault,
-  run_command, start_command, wait, write_file,
+  CommandResult, count_files_containing, move_clock, power_loss, read_file, remove_file,
+  set_disk_fault, run_command, start_command, wait, write_file,
 }
 
 with scenarios
@@ -470,5 +470,46 @@ test "an attempt is running for as long as one of its processes is, even without
     remove_file("/proc/77/stat")
     expect retry.wait_for_exit(1s) == 122 and Exec.calls.size == 2
     expect run_command("run --check absent a send") == sent
+  })
+}
+
+fn entry_path(key: Str, number: Int) -> Text { "keys/{store.name_of(key)}/{number}.json" }
+
+fn damage_at(path: Str) -> CommandResult { refusal(125, "\"{path}\" is damaged") }
+
+test "an entry that was changed is neither replayed nor a reason to run" {
+  (key, number, was, now) = each(
+    ("completed", 2, `"exit_status":3`, `"exit_status":0`),
+    ("completed", 1, `["send"]`, `["post"]`),
+    ("settled", 2, `"exit_status":4`, `"exit_status":0`),
+    ("settled", 2, "YnkgcGhvbmU=", "YnkgcGhvbmE="),  // "by phone", in base64
+  )
+
+  with_once(() => {
+    _ = run_command("run completed send")
+    interrupt("settled")
+    write_file("receipt", "by phone")
+    _ = run_command("settle settled happened --status 4 --output receipt")
+
+    path = entry_path(key, number)
+    saved = read_file(path) else panic("the entry was saved")
+    expect saved.contains(was)
+    write_file(path, saved.replace(was, now))
+    expect run_command("run --check absent {key} send") == damage_at(path)
+    expect times_sent() == 2
+  })
+}
+
+test "a finding of no effect can't be copied to another key or attempt" {
+  with_once(() => {
+    for key in ["a", "b"] { interrupt(key) }
+    interrupt("a", "--check absent")
+    finding = read_file(entry_path("a", 2)) else panic("the finding was saved")
+    for (key, number) in [("b", 2), ("a", 4)] {
+      write_file(entry_path(key, number), finding)
+      expect run_command("run {key} send") == damage_at(entry_path(key, number))
+    }
+
+    expect times_sent() == 3
   })
 }

@@ -8,9 +8,9 @@
 // Whoever uses a folder holds a shared lock on it, and whoever retires it holds an exclusive one.
 import codec
 import io
-import json
 import sha256
 import system
+import ./chain { Link }
 import ./history { Attempt, Entry, Event, History }
 import ./survivors
 
@@ -25,7 +25,7 @@ pub Damaged is Shown {
 }
 
 // A key's folder, which stays in place until this is dropped.
-pub type Slot { path: Path, lock: io.Lock }
+pub type Slot { name: Text, path: Path, lock: io.Lock }
 
 pub fn name_of(key: Str) -> Text { codec.hex(sha256.sha256(system.raw_name_bytes(key))) }
 
@@ -46,7 +46,7 @@ pub fn open_or_create(root: Path, key: Str) -> Slot {
 pub fn open(root: Path, name: Str) -> Slot? {
   path: Path = "{root}/{name}"
   folder = io.Folder.open_to_read(path) catch io.Error { reason: :missing, .. } { return none }
-  slot_if_in_place(path, folder, folder.lock(shared: true))
+  slot_if_in_place(name, path, folder, folder.lock(shared: true))
 }
 
 pub data InUse {}
@@ -56,14 +56,14 @@ pub fn open_alone(root: Path, name: Str) -> Slot? {
   path: Path = "{root}/{name}"
   folder = io.Folder.open_to_edit(path) catch io.Error { reason: :missing, .. } { return none }
   lock = folder.lock(wait: glance) catch io.Error { reason: :busy, .. } { fail InUse {} }
-  slot_if_in_place(path, folder, lock)
+  slot_if_in_place(name, path, folder, lock)
 }
 
 // The key may have been forgotten during the wait for its lock, which then guards nothing.
-fn slot_if_in_place(path: Path, folder: io.Folder, take lock: io.Lock) -> Slot? {
+fn slot_if_in_place(name: Str, path: Path, folder: io.Folder, take lock: io.Lock) -> Slot? {
   locked = try folder.stat()
   named = try io.stat(path)
-  if named.is_same_file(locked) { Slot { path, lock } } else { none }
+  if named.is_same_file(locked) { Slot { name, path, lock } } else { none }
 }
 
 // Visits the name of each key's folder. One that fails is reported, and doesn't hide the others.
@@ -95,12 +95,12 @@ pub fn Slot.lock_path(self, attempt_id: Str) -> Path { "{@path}/{attempt_id}.loc
 pub fn Slot.read(self) -> History {
   // Going by the highest number shows up a missing entry, which would otherwise hide later ones.
   numbers = io.list_names(@path).filter_map(name => (try name.strip_suffix(".json")).to_int())
-  var known = History.new()
+  var known = History.new(), link = Link.first(@name)
   for number in 1..=(numbers.max() else 0) {
     path = @entry_path(number)
     damaged = Damaged { path: "{path.display()}" }
     saved = io.read(path) catch io.Error { reason: :missing, .. } { fail damaged }
-    entry = json.decode_saved<Entry>(saved) catch _ { fail damaged }
+    entry = link.decode(saved) else fail damaged
     if not known.add(entry) { fail damaged }
   }
 
@@ -126,7 +126,7 @@ pub fn Slot.append(self, known: History, event: Event) -> History? {
   if not longer.add(entry) { panic("the caller proves that the event is allowed") }
   io.save_new(
     @entry_path(known.entries.size + 1),
-    "{json.encode(entry)}\n",
+    chain.encode(@name, known.entries, entry),
   ) catch io.Error { reason: :exists, .. } {
     return none
   }

@@ -34,5 +34,6 @@
 - A request's age counts from its outcome. `retire --older-than` passes over a key that's in use.
 - Retiring keeps a key's history, with its command line and any output that a settlement supplied.
 - A key can have at most 131,062 bytes, since Linux has to pass it in `ONCE_KEY`.
-- Entries from before checksums were added are still read, unchecked. That release can't read new ones.
+- The first release's entries are still read, but they have no checksum or stub, so a change to one or
+  the loss of the last isn't noticed. That release can't read newer entries.
 - A damaged record or recording fails with 125. It's never a reason to run the command again.

@@ -513,3 +513,45 @@ test "a finding of no effect can't be copied to another key or attempt" {
     expect times_sent() == 3
   })
 }
+
+test "a history that has lost its last entries is damaged, whatever they were" {
+  lines: List<Text> = each(
+    [],
+    ["settle a happened"],
+    ["run --check absent a send"],
+    ["settle a no-effect", "retire a"],
+  )
+
+  with_once(() => {
+    interrupt("a")
+    for line in lines { _ = run_command(line) }
+    call_count = Exec.calls.size
+    for number in reverse 1..=4 {
+      path = entry_path("a", number)
+      if read_file(path) is none { continue }
+      remove_file(path)
+      for line in ["run --check absent a send", "settle a no-effect", "retire --forget a"] {
+        expect run_command(line) == damage_at(path)
+      }
+
+      expect run_command("list").exit_code == 125
+    }
+
+    expect Exec.calls.size == call_count
+  })
+}
+
+test "whatever fails, losing the start of a command that ran doesn't run it again" {
+  set_time_limit(120s)
+  with_once(() => {
+    _ = simulate(() => run_command("run -n a send"))
+    wait(10s)
+    power_loss()
+    for path in [entry_path("a", 1), entry_path("a", 2)] {
+      if read_file(path) is not none { remove_file(path) }
+    }
+
+    _ = run_command("run -n a send")
+    expect times_sent() <= 1
+  })
+}

@@ -2,6 +2,7 @@
 //
 //   1.json, 2.json, ...  The history. An entry is created exclusively and never changed, so of the
 //                        processes that saw the same history, just one can add to it.
+//   1.saved, ...         Empty. Each says that its entry was saved, so that a lost one is missed.
 //   ID.output            An attempt's recorded output.
 //   ID.lock              Locked for as long as that attempt's runner or command is alive.
 //
@@ -88,13 +89,20 @@ pub fn each_name(root: Path, visit: fn(Str) fails io.Error | Damaged) -> Bool {
 
 pub fn Slot.entry_path(self, number: Int) -> Path { "{@path}/{number}.json" }
 
+fn Slot.stub_path(self, number: Int) -> Path { "{@path}/{number}.saved" }
+
+// Returns the number of the entry that a file is, or is the stub of.
+fn entry_number(name: Str) -> Int? {
+  (try (name.strip_suffix(".json") else name.strip_suffix(".saved"))).to_int()
+}
+
 pub fn Slot.output_path(self, attempt_id: Str) -> Path { "{@path}/{attempt_id}.output" }
 
 pub fn Slot.lock_path(self, attempt_id: Str) -> Path { "{@path}/{attempt_id}.lock" }
 
 pub fn Slot.read(self) -> History {
-  // Going by the highest number shows up a missing entry, which would otherwise hide later ones.
-  numbers = io.list_names(@path).filter_map(name => (try name.strip_suffix(".json")).to_int())
+  // Going by the highest number shows up a missing entry, even if it was the last.
+  numbers = io.list_names(@path).filter_map(name => entry_number(name))
   var known = History.new(), link = Link.first(@name)
   for number in 1..=(numbers.max() else 0) {
     path = @entry_path(number)
@@ -131,6 +139,10 @@ pub fn Slot.append(self, known: History, event: Event) -> History? {
     return none
   }
 
+  // An attempt's files can't stand in for the stub, since a caller that lost the race or was killed
+  // leaves those too. A start's has to be durable before the command can have its effect.
+  _ = io.create_new(@stub_path(longer.entries.size), replacing: none)
+  if event is :started(_) { io.sync(@path) }
   longer
 }
 
@@ -228,7 +240,7 @@ pub fn Slot.remove_attempt_files(self, known: History) {
   proved require known.latest() is some(:retired)
 
   for name in io.list_names(@path) {
-    if not name.ends_with(".json") { io.remove("{@path}/{name}", durable: false) }
+    if entry_number(name) is none { io.remove("{@path}/{name}", durable: false) }
   }
 
   io.sync(@path)

@@ -44,3 +44,9 @@ test "a missing, unreadable or impossible entry is damage, and not an unused key
 
   expect slot.read() fails Damaged { .. }
 }
+
+test "the files of an attempt that never started aren't damage" {
+  slot = open_or_create("keys", "k")
+  _ = slot.prepare_attempt()
+  expect slot.look().state == :unused
+}

@@ -31,6 +31,19 @@ pub fn execute(
   files: AttemptFiles,
   edit recorder: Recorder,
 ) -> Ending {
+  // It's started once, as it was asked for, and after that it's never said not to have run.
+  claim exec.start.calls.size <= 1
+  claim before exec.start(words, _) {
+    identical(words, exec.any_program(request.command[0], request.command[1..]))
+  }
+
+  claim if result is :not_started(_, _) { exec.start never returned :started(_) }
+
+  // It only completes with its own exit status, and if none of its output failed to be recorded.
+  claim if result is :exited(status) {
+    last exec.wait_for_end returned :exited(code) and code == status and Recorder.add never failed
+  }
+
   child = match start(request, given, files) catch e { return :not_started(125, "{e}") } {
     :started(started) => started
     :not_runnable => return :not_started(126, "it isn't a program")
@@ -88,10 +101,14 @@ fn descriptor_of(file: io.File) -> net.Conn {
 // Reads both streams to their ends, and returns why any of it was lost. It reads on after a failed
 // write, since a full disk is no reason to stop an order halfway.
 fn record_streams(child: exec.Child, edit recorder: Recorder) -> Text? {
+  claim if result is none { Recorder.add never failed }
+
   output = Exec.stream(child, :output) else panic("the output is a pipe")
   errors = Exec.stream(child, :error) else panic("the errors are a pipe")
   var open: List<Stream> = [:output, :error], lost: Text? = none
   while not open.is_empty() {
+    invariant if lost is none { Recorder.add never failed }
+
     (from_output, from_errors) = tasks.race(
       () => read_piece(output, open.has(:output)),
       () => read_piece(errors, open.has(:error)),

@@ -16,14 +16,19 @@ import ./store { Damaged }
 
 // The command is only executed by the process that has just created its start entry, and for the
 // request that the entry names.
-claim before command.execute(request, _, _, _) {
+claim before command.execute(request, _, files, _) {
   last store.Slot.append(_, _, event) returned some(_)
     and event is :started(attempt)
     and attempt.request == request
+    and attempt.id == files.id
 }
 
 claim before command.execute(_, _, _, _) { not command.execute called }
 claim never uses programs except [command.execute, settle.ask, playback.Playback.write_errors]
+
+// Entries are only made by `append`, and only retirement can remove one.
+claim never uses io.save_new except [store.Slot.append]
+claim never uses io.remove except [store.Slot.abandon_attempt, retire.retire]
 
 // Runs a command at most once for each request key.
 data Once {

@@ -11,6 +11,15 @@ import ./store { AttemptFiles, Slot }
 
 // Returns the exit status for the caller.
 pub fn answer(slot: Slot, request: Request, given: Input, check: Text?) -> u8 {
+  proved require slot.name == store.name_of(request.key)
+
+  // A start goes in the key's own folder, straight after the history that was last seen there.
+  claim before Slot.append(target, known, event) {
+    if event is :started(_) {
+      target.name == slot.name and last Slot.look returned seen and identical(seen.history, known)
+    }
+  }
+
   // A check only runs when the key was last seen to be unknown, and not running.
   claim before settle.by_check(_, checked, _) {
     last Slot.look returned seen and seen.state is :unknown and identical(seen.history, checked)

@@ -84,6 +84,20 @@ pub fn by_hand(slot: Slot, attempt_number: Int?, substitute: Substitute?) {
       and (saved is :no_effect(_)) == (substitute is none)
   }
 
+  // The attempt that's settled is the one that they named, counting from 1, or else the only one.
+  claim before Slot.append(_, seen, _) {
+    seen.latest() is some(:started(_))
+      and seen.entries.count(entry => entry.event is :started(_)) == (attempt_number else 1)
+  }
+
+  // What they supplied is what's saved, and they're only told that it's settled if it is.
+  claim if succeeds {
+    last Slot.append(_, _, saved) returned some(_) and match substitute {
+      some(given) => saved == :happened(:operator, given)
+      none => saved == :no_effect(:operator)
+    }
+  }
+
   known = unknown_request(slot)
   if (attempt_number else 1) != known.attempt_count() {
     fail if attempt_number is none { Problem.which_attempt } else { Problem.stale_attempt }

@@ -26,12 +26,14 @@ pub Damaged is Shown {
 }
 
 // A key's folder, which stays in place until this is dropped.
-pub type Slot { name: Text, path: Path, lock: io.Lock }
+pub type Slot { pub readonly name: Text, path: Path, lock: io.Lock }
 
 pub fn name_of(key: Str) -> Text { codec.hex(sha256.sha256(system.raw_name_bytes(key))) }
 
 // Opens a key's folder, and makes it if the key is new.
 pub fn open_or_create(root: Path, key: Str) -> Slot {
+  claim if succeeds { result.name == name_of(key) }
+
   name = name_of(key)
   loop {
     io.make_folders("{root}/{name}", durable: false)
@@ -127,7 +129,21 @@ pub fn Slot.has_moved_on(self, known: History) -> Bool {
 // added one first.
 pub fn Slot.append(self, known: History, event: Event) -> History? {
   proved require known.allows(event)
-  claim if succeeds and result is some(longer) { longer.latest() == event }
+  claim if succeeds and result is some(longer) {
+    longer.entries.last() is some(added)
+      and added.event == event
+      and longer.entries == known.entries + [added]
+      // This very call created the next entry's file, which `save_new` only does if there's none.
+      and any io.save_new(path, text, _) returned _ {
+        path == @entry_path(longer.entries.size)
+          and text == chain.encode(@name, known.entries, added).bytes
+      }
+  }
+
+  // It only gives way if that name was taken, and it never replaces a file.
+  claim if succeeds and result is none { io.save_new failed io.Error { reason: :exists, .. } }
+  claim io.save_new.calls.size <= 1
+  claim never uses files except [io.save_new, io.create_new, io.sync]
 
   entry = Entry { at: Clock.now(), event }
   var longer = copy known
@@ -164,6 +180,9 @@ spec fn View.is_consistent(self) -> Bool {
 
 pub fn Slot.look(self) -> View {
   claim if succeeds { result.is_consistent() }
+  claim if succeeds {
+    last Slot.read returned saved and identical(saved, result.history)
+  }
 
   // An attempt is only unknown if its lock was free, and after that none of its processes was
   // found.
@@ -188,6 +207,9 @@ pub fn View.unknown_attempt(self) -> Attempt? {
 // Like `look`, but an attempt that it calls unknown may still have processes without the lock.
 pub fn Slot.look_by_lock(self) -> View {
   claim if succeeds { result.is_consistent() }
+  claim if succeeds {
+    last Slot.read returned saved and identical(saved, result.history)
+  }
 
   loop {
     known = @read()

@@ -31,6 +31,18 @@ pub fn execute(
   files: AttemptFiles,
   edit recorder: Recorder,
 ) -> Ending {
+  proved require request.input_digest == given.digest
+
+  // Its input is the file that the digest was taken of, from its first byte.
+  claim before exec.start(_, options) {
+    match given.file {
+      none => options.input is :discard
+      some(file) => any Exec.from_file(handle, at) returned :ok(stdin) {
+        identical(handle, file.handle) and at == 0 and options.input == :conn(stdin.id())
+      }
+    }
+  }
+
   // It's started once, as it was asked for, and after that it's never said not to have run.
   claim exec.start.calls.size <= 1
   claim before exec.start(words, _) {

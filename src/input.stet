@@ -1,31 +1,69 @@
 // A request's input. All of it is read first, since it decides whether the call is a duplicate. The
 // command then reads it from a file, so it never sees input that a crash has cut short.
-import codec
 import file_changes
 import io
-import sha256 { Sha256 }
 import unix
+import ./sealing { Sealer }
 
 // `file` is none if the input is empty, so that a replay needs no room on the disk.
-pub type Input { pub readonly file: io.File?, pub readonly digest: Text }
+pub type Input {
+  pub readonly file: io.File?,
+  pub readonly digest: Text,
+  pub readonly contents: ProofOnly<List<u8>>,
+}
+  claim sealing.is_digest_of(@digest, @contents)
+  claim if @file is none { @contents == [] }
 
 pub fn empty() -> Input {
-  Input { file: none, digest: codec.hex(Sha256.new().digest()) }
+  claim result.file is none
+
+  Input { file: none, digest: Sealer.new().seal().digest, contents: proof_only([]) }
+}
+
+// All that has been read from standard input.
+spec fn received() -> [u8] {
+  io.read_stdin_chunk.calls.flat_map(call => if call.result is some(some(chunk)) {
+    chunk
+  } else {
+    []
+  })
+}
+
+// The writes so far have put all of `contents` in this file, and nothing else.
+spec fn has_filled(file: io.File, contents: [u8]) -> Bool {
+  (every io.File.write_at(target, at, bytes) returned _ {
+    identical(target, file)
+      and 0 <= at
+      and at + bytes.size <= contents.size
+      and contents[at..at + bytes.size] == bytes
+  })
+    and every i in 0..contents.size {
+      any io.File.write_at(_, at, bytes) returned _ { at <= i < at + bytes.size }
+    }
 }
 
 // Copies standard input to a nameless file in `folder`. A terminal counts as empty.
 pub fn from_stdin(folder: Path) -> Input {
+  claim if succeeds { result.contents == received() }
+  claim if succeeds {
+    Terminal.is_terminal(:input) returned true or last io.read_stdin_chunk returned none
+  }
+
+  claim if succeeds and result.file is some(file) { has_filled(file, result.contents) }
+  claim never uses files except [file_changes.create_unnamed, io.File.write_at]
+
   if Terminal.is_terminal(:input) { return empty() }
   first = io.read_stdin_chunk() else return empty()
 
   file = file_changes.create_unnamed(folder)
-  var hash = Sha256.new()
-  hash.add(first)
-  file.add(first)
+  var sealer = Sealer.new()
+  sealer.write(file, first)
   while io.read_stdin_chunk() is some(chunk) {
-    hash.add(chunk)
-    file.add(chunk)
+    invariant sealer.contents == received()
+    invariant has_filled(file, sealer.contents)
+
+    sealer.write(file, chunk)
   }
 
-  Input { file, digest: codec.hex(hash.digest()) }
+  Input { file, digest: sealer.seal().digest, contents: sealer.contents }
 }

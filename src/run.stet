@@ -12,6 +12,7 @@ import ./store { AttemptFiles, Slot }
 // Returns the exit status for the caller.
 pub fn answer(slot: Slot, request: Request, given: Input, check: Text?) -> u8 {
   proved require slot.name == store.name_of(request.key)
+  proved require request.input_digest == given.digest
 
   // A start goes in the key's own folder, straight after the history that was last seen there.
   claim before Slot.append(target, known, event) {
@@ -96,6 +97,7 @@ fn follow(slot: Slot, started: History, attempt: Attempt) -> u8? {
 // Returns none if another caller took the key first.
 fn try_to_run(slot: Slot, known: History, request: Request, given: Input) -> u8? {
   proved require known.latest() is none | some(:no_effect(_)) and known.is_for(request)
+  proved require request.input_digest == given.digest
 
   files = slot.prepare_attempt()
   attempt = Attempt { request, id: files.id }
@@ -129,6 +131,7 @@ fn record(
   take files: AttemptFiles,
 ) -> Ending {
   proved require started.latest() is some(:started(_))
+  proved require request.input_digest == given.digest
 
   // What's saved is the command's own exit status, or "no effect" only if it never started.
   claim before Slot.append(_, _, saved) {

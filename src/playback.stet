@@ -99,5 +99,8 @@ pub fn Playback.finish(edit self, completion: Completion) -> u8 {
 
   @player.verify(completion.seal)
   _ = @catch_up()
+  @check_end(completion.seal.size)
   completion.exit_status
 }
+
+pub fn Playback.check_end(self, size: Size) { @player.check_end(size) }

@@ -15,7 +15,7 @@ pub table Stream | tag: u8 {
 
 pub data Chunk { stream: Stream, bytes: List<u8> }
 
-pub type Recorder { file: read io.File, hash: Sha256 = Sha256.new(), size: Size = 0 }
+pub type Recorder { file: read io.File, hash: Sha256 = Sha256.new(), pub readonly size: Size = 0 }
 
 pub fn Recorder.new(empty_file: io.File) -> Recorder { Recorder { file: empty_file } }
 
@@ -61,4 +61,9 @@ pub fn Player.verify(self, seal: Seal) {
   if hash.size() != seal.size or codec.hex(hash.digest()) != seal.digest {
     fail Damaged { path: @file.name }
   }
+}
+
+// Fails unless it has played just this much. To `next`, a file that was cut looks unfinished.
+pub fn Player.check_end(self, size: Size) {
+  if @position != size { fail Damaged { path: @file.name } }
 }

@@ -110,26 +110,30 @@ fn try_to_run(slot: Slot, known: History, request: Request, given: Input) -> u8?
   // The runner's caller follows the recording as any duplicate does. So if it stops reading or goes
   // away, that affects neither the command nor the duplicates.
   var held = some(files)  // The lock goes when the recording ends, however long the printing takes.
-  ending = live.print_during(() => {
+  (ending, recorded_size) = live.print_during(() => {
     record(slot, started, request, given, held.take() else panic("this is called once"))
   })
 
   match ending {
-    :exited(status) => status
+    :exited(status) => {
+      live.check_end(recorded_size)
+      status
+    }
     :not_started(status, reason) => problem.report(status, "can't run the command: {reason}")
     :cut_off(reason) =>
       problem.report(Problem.unknown.exit_code, "the outcome is unknown: {reason}")
   }
 }
 
-// Runs the command, and adds its outcome to the history if that's known.
+// Runs the command, and adds its outcome to the history if that's known. Also returns the size of
+// the recording.
 fn record(
   slot: Slot,
   started: History,
   request: Request,
   given: Input,
   take files: AttemptFiles,
-) -> Ending {
+) -> (Ending, Size) {
   proved require started.latest() is some(:started(_))
   proved require request.input_digest == given.digest
 
@@ -148,7 +152,7 @@ fn record(
     ending = :cut_off("the command's end couldn't be saved: {e}")
   }
 
-  ending
+  (ending, recorder.size)
 }
 
 fn save_outcome(slot: Slot, started: History, ending: Ending, recorder: Recorder) {

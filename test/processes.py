@@ -1,5 +1,6 @@
 #!/usr/bin/env python3
 """Races, kills and stalled readers, with real processes of the built program, $PROGRAM."""
+import hashlib
 import os
 import random
 import signal
@@ -85,6 +86,19 @@ def test_a_stalled_runner_gives_up_its_attempt_once_the_command_is_killed():
     wait_until(Path("stalled").exists)
     assert once(*words)[0] == 122
     assert finish(runner)[:2] == (122, bytes(3000000))
+
+
+def test_a_recording_that_is_cut_while_it_is_printed_fails_the_call():
+    words = ["run", "cut", "head", "-c", "3000000", "/dev/zero"]
+    runner = start(*words)
+    wait_until(lambda: b"\nstate    completed\n" in once("show", "cut")[1])
+    duplicate = start(*words)
+    assert duplicate.stdout.read(1) == b"\0"  # It has verified the recording, and now stalls.
+    [recording] = Path("keys", hashlib.sha256(b"cut").hexdigest()).glob("*.output")
+    os.truncate(recording, 2000000)
+    for caller in (duplicate, runner):
+        code, _, errors = finish(caller)
+        assert code == 125 and errors.endswith(b" is damaged\n"), (code, errors)
 
 
 def test_no_check_runs_while_a_dead_runners_command_may_still_act():

@@ -2,9 +2,11 @@
 import exec
 import io
 import net
+import system { Stdout }
 import tasks
-import ./history { Attempt, Completion, Event, History }
-import ./recording { Player }
+import ./history { Attempt, Completion, Event, History, Seal }
+import ./recording { Player, stream_in }
+import ./sealing
 import ./store { Slot }
 import ./survivors
 
@@ -16,7 +18,12 @@ fn next_pause(pause: Duration, had_output: Bool) -> Duration {
   if had_output { shortest_pause } else { min(pause * 2, longest_pause) }
 }
 
-pub type Playback { player: Player, stderr: net.ConnId? = none, failure: io.Error? = none }
+pub type Playback {
+  pub readonly player: Player,
+  stderr: net.ConnId? = none,
+  failure: io.Error? = none,
+  printed_errors: ProofOnly<List<u8>> = proof_only([]),
+}
 
 pub fn Playback.open(slot: Slot, attempt: Attempt) -> Playback {
   Playback { player: Player.open(slot.output_path(attempt.id)) }
@@ -24,10 +31,37 @@ pub fn Playback.open(slot: Slot, attempt: Attempt) -> Playback {
 
 pub fn Playback.has_printed(self) -> Bool { @player.has_played() }
 
+// Nothing has been written to standard output, in any way.
+pub spec fn is_silent() -> Bool {
+  io.printed() == [] and Stdout.write never called and Console.print never called
+}
+
+// In each stream, what has been printed since `start` and what's left add up to what was left then.
+spec fn Playback.has_kept_up(self, start: Size, earlier_errors: [u8]) -> Bool {
+  every contents: List<u8> {
+    if io.holds(@player.file.name, contents) and start <= contents.size {
+      @player.position <= contents.size
+        and io.printed() is some(output)
+        and output + stream_in(contents[@player.position..], :output)
+          == stream_in(contents[start..], :output)
+        and @printed_errors + stream_in(contents[@player.position..], :error)
+          == earlier_errors + stream_in(contents[start..], :error)
+    }
+  }
+    and start <= @player.position
+    and if start == @player.position { is_silent() }
+}
+
 // Prints all that has been recorded so far, and returns whether any of it was new.
 pub fn Playback.catch_up(edit self) -> Bool {
+  claim @player.file.name == old @player.file.name
+  claim if succeeds { @has_kept_up(old @player.position, old @printed_errors) }
+
   var is_new = false
   while @player.next() is some(chunk) {
+    invariant @player.file.name == old @player.file.name
+    invariant @has_kept_up(old @player.position, old @printed_errors)
+
     is_new = true
     match chunk.stream {
       :output => io.write_stdout(chunk.bytes)
@@ -41,6 +75,13 @@ pub fn Playback.catch_up(edit self) -> Bool {
 // `Stderr.write` blocks every task while nobody reads, including the one that's recording. So it's
 // only for a stream that can't be had as a connection.
 fn Playback.write_errors(edit self, bytes: [u8]) {
+  claim identical(@player, old @player)
+  claim Net.write.calls.size + Stderr.write.calls.size <= 1
+  claim if succeeds {
+    @printed_errors == old @printed_errors + bytes
+      and (Net.write(_, bytes) returned :sent or Stderr.write(bytes) returned :done)
+  }
+
   if @stderr is none and Exec.standard_stream(:error) is :ok(opened) { @stderr = opened }
   is_written = if @stderr is some(stderr) {
     Net.write(stderr, bytes) is :sent
@@ -49,13 +90,23 @@ fn Playback.write_errors(edit self, bytes: [u8]) {
   }
 
   if not is_written { fail io.Error { path: "standard error", reason: :closed } }
+  @printed_errors = proof_only(@printed_errors + bytes)
 }
 
 // Prints the output as it arrives, until the attempt that `started` ends with is over. Returns its
 // outcome, or none if that's unknown. The last of the output may still be unprinted.
 pub fn Playback.follow(edit self, slot: Slot, started: History, attempt: Attempt) -> Event? {
+  claim @player.file.name == old @player.file.name
+  claim if succeeds { @has_kept_up(old @player.position, old @printed_errors) }
+  claim if succeeds {
+    last Slot.read returned later and result == later.entries.get(started.entries.size)?.event
+  }
+
   var pause = shortest_pause, survivor: Int? = none
   loop {
+    invariant @player.file.name == old @player.file.name
+    invariant @has_kept_up(old @player.position, old @printed_errors)
+
     is_locked = slot.is_locked(attempt.id)
     if slot.has_moved_on(started) { break }
     if not is_locked { survivor = survivors.find(attempt.id, survivor) else break }
@@ -97,6 +148,19 @@ pub fn Playback.finish(edit self, completion: Completion) -> u8 {
   claim if succeeds { result == completion.exit_status }
   claim if succeeds { Player.verify(seal: completion.seal) returned _ }
 
+  // Both streams are printed from where they had got to, up to the sealed end.
+  claim never uses files except [files.read]
+  claim if succeeds { @player.position == completion.seal.size }
+  claim every contents: List<u8> {
+    if succeeds and io.holds(old @player.file.name, contents) {
+      sealing.is_seal_of(completion.seal, contents)
+        and old @player.position <= contents.size
+        and io.printed() == stream_in(contents[old @player.position..], :output)
+        and @printed_errors
+          == old @printed_errors + stream_in(contents[old @player.position..], :error)
+    }
+  }
+
   @player.verify(completion.seal)
   _ = @catch_up()
   @check_end(completion.seal.size)
@@ -104,3 +168,31 @@ pub fn Playback.finish(edit self, completion: Completion) -> u8 {
 }
 
 pub fn Playback.check_end(self, size: Size) { @player.check_end(size) }
+
+// If the file wasn't changed between reads, it has this seal, and both of its streams have been
+// printed from their first byte to their last.
+pub spec fn has_printed_whole(path: Path, seal: Seal) -> Bool {
+  every contents: List<u8> {
+    if io.holds(path.display(), contents) {
+      sealing.is_seal_of(seal, contents)
+        and io.printed() == stream_in(contents, :output)
+        and any Playback.finish(finished, _) returned _ {
+          finished.printed_errors == stream_in(contents, :error)
+        }
+    }
+  }
+}
+
+// Prints all of a completed attempt's output, and returns its exit status.
+pub fn replay(slot: Slot, attempt: Attempt, completion: Completion) -> u8 {
+  claim if succeeds {
+    result == completion.exit_status
+      and has_printed_whole(slot.output_path(attempt.id), completion.seal)
+  }
+
+  // It prints nothing until the whole recording has been verified.
+  claim before Playback.catch_up(_) { Player.verify(seal: completion.seal) returned _ }
+
+  var whole = Playback.open(slot, attempt)
+  whole.finish(completion)
+}

@@ -1,12 +1,12 @@
 // A command's output and errors in one file, in the order that they arrived. Each chunk is a byte
 // for its stream, its size as four little-endian bytes, and then its contents.
-import codec
 import io
-import sha256 { Sha256 }
 import ./history { Seal }
+import ./sealing { Sealer }
 import ./store { Damaged }
 
 const header_size = 5
+const buffer_size = 64 << 10
 
 pub table Stream | tag: u8 {
   output         | 1
@@ -15,25 +15,39 @@ pub table Stream | tag: u8 {
 
 pub data Chunk { stream: Stream, bytes: List<u8> }
 
-pub type Recorder { file: read io.File, hash: Sha256 = Sha256.new(), pub readonly size: Size = 0 }
+// The bytes of one stream, in the whole chunks that `frames` begins with.
+pub spec fn stream_in(frames: [u8], stream: Stream) -> [u8] {
+  decreases frames.size
+
+  size = frames.le32(1) else return []
+  end = 5 + Int(size)
+  if end > frames.size { return [] }
+  (if frames[0] == stream.tag { frames[5..end] } else { [] }) + stream_in(frames[end..], stream)
+}
+
+pub spec fn Chunk.part_of(self, stream: Stream) -> [u8] {
+  if @stream == stream { @bytes } else { [] }
+}
+
+pub type Recorder { file: read io.File, sealer: Sealer = Sealer.new() }
 
 pub fn Recorder.new(empty_file: io.File) -> Recorder { Recorder { file: empty_file } }
 
 pub fn Recorder.add(edit self, chunk: Chunk) {
   frame = concat([[chunk.stream.tag], u32(chunk.bytes.size).le_bytes(), chunk.bytes])
-  @file.write_at(@size, frame)
-  @hash.add(frame)
-  @size += frame.size
+  @sealer.write(@file, frame)
 }
+
+pub fn Recorder.size(self) -> Size { @sealer.size }
 
 // Makes the recording durable.
 pub fn Recorder.seal(self) -> Seal {
   @file.sync()
-  Seal { size: @size, digest: codec.hex(@hash.digest()) }
+  @sealer.seal()
 }
 
 // Reads a recording, which may still be growing.
-pub type Player { file: io.File, position: Size = 0 }
+pub type Player { pub readonly file: io.File, pub readonly position: Size = 0 }
 
 pub fn Player.open(path: Path) -> Player { Player { file: io.open(path) } }
 
@@ -41,6 +55,18 @@ pub fn Player.has_played(self) -> Bool { @position > 0 }
 
 // Returns the next chunk, or none if it hasn't all been written.
 pub fn Player.next(edit self) -> Chunk? {
+  claim never uses files except [files.read]
+  claim @file.name == old @file.name and old @position <= @position
+  claim if succeeds and result is none { @position == old @position }
+  claim every contents: List<u8> {
+    if succeeds and result is some(chunk) and io.holds(@file.name, contents) {
+      old @position < @position <= contents.size and every stream: Stream {
+        stream_in(contents[old @position..], stream)
+          == chunk.part_of(stream) + stream_in(contents[@position..], stream)
+      }
+    }
+  }
+
   header = try @file.read_exact(@position, header_size)
   stream = Stream.all.first_where(known => known.tag == header[0])
     else fail Damaged { path: @file.name }
@@ -56,11 +82,26 @@ pub fn Player.next(edit self) -> Chunk? {
 
 // Fails unless the file is exactly what its recorder sealed.
 pub fn Player.verify(self, seal: Seal) {
-  var hash = Sha256.new()
-  @file.read_with(piece => hash.add(piece))
-  if hash.size() != seal.size or codec.hex(hash.digest()) != seal.digest {
-    fail Damaged { path: @file.name }
+  claim never uses files except [files.read]
+  claim every contents: List<u8> {
+    if succeeds and io.holds(@file.name, contents) { sealing.is_seal_of(seal, contents) }
   }
+
+  var found = Sealer.new(), buffer = List.filled(buffer_size, u8(0))
+  loop {
+    invariant buffer.size == buffer_size
+    invariant every contents: List<u8> {
+      if io.holds(@file.name, contents) {
+        found.size <= contents.size and found.contents == contents[..found.size]
+      }
+    }
+
+    count = @file.read_at(found.size, edit buffer)
+    found.add(buffer[..count])
+    if count < buffer.size { break }
+  }
+
+  if found.seal() != seal { fail Damaged { path: @file.name } }
 }
 
 // Fails unless it has played just this much. To `next`, a file that was cut looks unfinished.

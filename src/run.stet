@@ -44,8 +44,23 @@ pub fn answer(slot: Slot, request: Request, given: Input, check: Text?) -> u8 {
       }
   }
 
+  // It gets all of that recording, or of what a settlement supplied, and no other output.
+  claim if succeeds {
+    last Slot.look returned seen and match seen.history.latest() {
+      some(:completed(completion)) => seen.history.latest_attempt() is some(attempt)
+        and playback.has_printed_whole(slot.output_path(attempt.id), completion.seal)
+      some(:happened(_, substitute)) =>
+        result == substitute.exit_status and io.printed() == substitute.output
+      some(:started(_)) => last follow returned some(status) and result == status
+      some(:retired) => false
+      none | some(:no_effect(_)) => true
+    }
+  }
+
   // It only goes round again when the history has moved on.
   loop {
+    invariant playback.is_silent()
+
     view = slot.look()
     known = view.history
     if known.request() is some(first) and first != request {
@@ -67,8 +82,7 @@ pub fn answer(slot: Slot, request: Request, given: Input, check: Text?) -> u8 {
       }
       some(:completed(completion)) => {
         attempt = known.latest_attempt() else panic("a completion follows a start")
-        var replay = Playback.open(slot, attempt)
-        return replay.finish(completion)
+        return playback.replay(slot, attempt, completion)
       }
       some(:happened(_, substitute)) => {
         io.write_stdout(substitute.output)
@@ -85,6 +99,16 @@ pub fn answer(slot: Slot, request: Request, given: Input, check: Text?) -> u8 {
 // Follows another caller's attempt. Returns none if it ended without completing, and this caller
 // has printed none of it, and so is free to start over.
 fn follow(slot: Slot, started: History, attempt: Attempt) -> u8? {
+  claim if succeeds and result is none { playback.is_silent() }
+
+  // A follower's status is from the entry straight after the start that it followed.
+  claim if succeeds and result is some(status) {
+    last Slot.read returned later
+      and later.entries.get(started.entries.size)?.event is some(:completed(completion))
+      and status == completion.exit_status
+      and playback.has_printed_whole(slot.output_path(attempt.id), completion.seal)
+  }
+
   var live = Playback.open(slot, attempt)
   if live.follow(slot, started, attempt) is some(:completed(completion)) {
     return live.finish(completion)
@@ -152,7 +176,7 @@ fn record(
     ending = :cut_off("the command's end couldn't be saved: {e}")
   }
 
-  (ending, recorder.size)
+  (ending, recorder.size())
 }
 
 fn save_outcome(slot: Slot, started: History, ending: Ending, recorder: Recorder) {

@@ -14,7 +14,7 @@ pub spec fn is_seal_of(seal: Seal, contents: [u8]) -> Bool {
 
 pub type Sealer {
   hash: Sha256 = Sha256.new(),
-  size: Size = 0,
+  pub readonly size: Size = 0,
   pub readonly contents: ProofOnly<List<u8>> = proof_only([]),
 }
   claim @hash.has_input(@contents) and @size == @contents.size

@@ -29,21 +29,74 @@ pub spec fn Chunk.part_of(self, stream: Stream) -> [u8] {
   if @stream == stream { @bytes } else { [] }
 }
 
-pub type Recorder { file: read io.File, sealer: Sealer = Sealer.new() }
+spec fn Chunk.frame(self) -> [u8] {
+  [@stream.tag] + u32.wrap(@bytes.size).le_bytes()[..] + @bytes
+}
+
+proof fn plays_back(chunks: [Chunk], stream: Stream) {
+  require every chunk in chunks { chunk.bytes.size < 1 << 32 }
+  claim stream_in(chunks.flat_map(chunk => chunk.frame()), stream)
+    == chunks.flat_map(chunk => chunk.part_of(stream))
+
+  if not chunks.is_empty() {
+    plays_back(chunks[1..], stream)
+    plays_first(chunks[0], chunks[1..].flat_map(chunk => chunk.frame()), stream)
+    prove chunks == [chunks[0]] + chunks[1..]
+    flat_map_join([chunks[0]], chunks[1..], chunk => chunk.frame())
+    flat_map_join([chunks[0]], chunks[1..], chunk => chunk.part_of(stream))
+  }
+}
+
+proof fn plays_first(chunk: Chunk, rest: [u8], stream: Stream) {
+  require chunk.bytes.size < 1 << 32
+  claim stream_in(chunk.frame() + rest, stream) == chunk.part_of(stream) + stream_in(rest, stream)
+}
+
+pub type Recorder {
+  file: read io.File,
+  sealer: Sealer = Sealer.new(),
+  chunks: ProofOnly<List<Chunk>> = proof_only([]),
+}
+  claim @sealer.contents == @chunks.flat_map(chunk => chunk.frame())
+  claim every chunk in @chunks { chunk.bytes.size < 1 << 32 }
 
 pub fn Recorder.new(empty_file: io.File) -> Recorder { Recorder { file: empty_file } }
 
 pub fn Recorder.add(edit self, chunk: Chunk) {
+  claim io.File.write_at.calls.size <= 1
+  claim if succeeds {
+    @chunks == old @chunks + [chunk] and any io.File.write_at(file, at, bytes) returned _ {
+      identical(file, @file)
+        and at == old @sealer.size
+        and @sealer.contents == old @sealer.contents + bytes
+    }
+  }
+
   frame = concat([[chunk.stream.tag], u32(chunk.bytes.size).le_bytes(), chunk.bytes])
   @sealer.write(@file, frame)
+  @chunks = proof_only(@chunks + [chunk])
 }
 
 pub fn Recorder.size(self) -> Size { @sealer.size }
 
 // Makes the recording durable.
 pub fn Recorder.seal(self) -> Seal {
+  claim if succeeds {
+    sealing.is_seal_of(result, @sealer.contents) and io.File.sync returned _
+  }
+
   @file.sync()
   @sealer.seal()
+}
+
+// Each stream of what a recorder has written is exactly the bytes that it was given for that
+// stream.
+pub proof fn Recorder.keeps_every_byte(self) {
+  claim every stream: Stream {
+    stream_in(@sealer.contents, stream) == @chunks.flat_map(chunk => chunk.part_of(stream))
+  } by {
+    plays_back(@chunks, stream)
+  }
 }
 
 // Reads a recording, which may still be growing.

@@ -165,6 +165,8 @@ fn record(
   claim before Slot.append(_, _, saved) {
     last command.execute returned ended and match saved {
       :completed(completion) => ended == :exited(completion.exit_status)
+        and last Recorder.seal returned seal
+        and seal == completion.seal
       :no_effect(_) => ended is :not_started(_, _)
       :started(_) | :happened(_, _) | :retired => false
     }

@@ -26,9 +26,17 @@ claim before command.execute(request, _, files, _) {
 claim before command.execute(_, _, _, _) { not command.execute called }
 claim never uses programs except [command.execute, settle.ask, playback.Playback.write_errors]
 
-// Entries are only made by `append`, and only retirement can remove one.
+// Whichever command settles an attempt, it has just seen that attempt as unknown, and not running.
+claim before store.Slot.append(_, known, event) {
+  if event is :happened(_, _) | :no_effect(:check(_) | :operator) {
+    last store.Slot.look returned seen and seen.state is :unknown and identical(seen.history, known)
+  }
+}
+
+// Entries are only made by `append`, and a key's files are only discarded by retiring it.
 claim never uses io.save_new except [store.Slot.append]
-claim never uses io.remove except [store.Slot.abandon_attempt, retire.retire]
+claim never uses io.remove except [store.Slot.abandon_attempt, retire.by_key, retire.by_age]
+claim never uses store.Slot.forget except [retire.by_key, retire.by_age]
 
 // Runs a command at most once for each request key.
 data Once {

@@ -12,7 +12,19 @@ pub fn is_due(known: History, now: Moment, age: Duration) -> Bool {
   latest.event is not :started(_) and now - latest.at >= age
 }
 
+// The slot was opened with everyone else kept out, and the history last read from it had an
+// outcome.
+spec fn may_discard(slot: Slot) -> Bool {
+  (any store.open_alone returned some(alone) { identical(alone, slot) })
+    and last Slot.read(source) returned known
+    and source.name == slot.name
+    and known.latest() is not none | some(:started(_))
+}
+
 pub fn by_key(root: Path, key: Str, forgets: Bool) {
+  claim before Slot.remove_attempt_files(target, _) { may_discard(target) }
+  claim before Slot.forget(target, _, _) { forgets and may_discard(target) }
+
   slot = store.open_alone(root, store.name_of(key)) catch InUse(_) { fail Problem.in_use }
   found = slot else fail Problem.no_such_key
   known = found.read()
@@ -25,6 +37,9 @@ pub fn by_key(root: Path, key: Str, forgets: Bool) {
 
 // Retires each key that's due and isn't in use. Returns false if some couldn't be read or changed.
 pub fn by_age(root: Path, age: Duration, forgets: Bool) -> Bool {
+  claim before Slot.remove_attempt_files(target, _) { may_discard(target) }
+  claim before Slot.forget(target, _, _) { forgets and may_discard(target) }
+
   now = Clock.now()
   store.each_name(root, name => {
     // Looking first spares the keys that aren't due from being locked, or waited for.

@@ -555,3 +555,89 @@ test "whatever fails, losing the start of a command that ran doesn't run it agai
     expect times_sent() <= 1
   })
 }
+
+// A stale settlement names the attempt before the latest.
+type Step =
+  | call
+  | call_and_kill
+  | call_with_check
+  | call_with_other_input
+  | settle(has_happened: Bool, is_stale: Bool)
+  | retire(forgets: Bool)
+  | lose_power
+
+type Steps = List<Step> where it.size <= 16
+
+// One key, as README.md describes it.
+type Phase = unused | unknown | cleared | completed | happened | retired
+
+data Model { phase: Phase = :unused, attempt: Int = 0, times_sent: Int = 0 }
+
+fn Model.send(edit self, ending: Phase) {
+  self = Model { phase: ending, attempt: @attempt + 1, times_sent: @times_sent + 1 }
+}
+
+table answer_in(phase: Phase) -> CommandResult {
+  :unused or :cleared or :completed => sent
+  :unknown                          => unknown
+  :happened                         => CommandResult { exit_code: 4, stderr: settled_note }
+  :retired                          => refusal(121, "refused: the key is retired")
+}
+
+// Takes the step in both the program and the model.
+fn Model.step(edit self, step: Step) {
+  is_free = @phase is :unused | :cleared
+  match step {
+    :call => {
+      if is_free { @send(:completed) }
+      expect run_command("run a send") == answer_in(@phase)
+    }
+    :call_with_check => {
+      if is_free or @phase is :unknown { @send(:completed) }
+      expect run_command("run --check absent a send") == answer_in(@phase)
+    }
+    :call_and_kill => if is_free {
+      @send(:unknown)
+      interrupt("a")
+    }
+    :call_with_other_input => if @phase is not :unused {
+      expect run_command("run --check absent a send", input: "x")
+        == refusal(121, "refused: the key was used with different input")
+    }
+    :settle(has_happened, is_stale) => {
+      finding = if has_happened { "happened --status 4" } else { "no-effect" }
+      named = if is_stale { max(@attempt - 1, 0) } else { @attempt }
+      is_allowed = @phase is :unknown and not is_stale
+      if is_allowed {
+        @phase = if has_happened { :happened } else { :cleared }
+      }
+
+      expect run_command("settle a {finding} --attempt {named}").exit_code
+        == if is_allowed { 0 } else { 121 }
+    }
+    :retire(forgets) => {
+      is_allowed = @phase is not :unused | :unknown
+      if is_allowed {
+        self = if forgets {
+          Model { times_sent: @times_sent }
+        } else {
+          Model { ..self, phase: :retired }
+        }
+      }
+
+      line = if forgets { "retire --forget a" } else { "retire a" }
+      expect run_command(line).exit_code == if is_allowed { 0 } else { 121 }
+    }
+    :lose_power => power_loss()
+  }
+
+  expect times_sent() == @times_sent
+}
+
+test "any series of calls, kills, settlements and retirements agrees with a model" (steps: Steps) {
+  set_time_limit(120s)
+  with_once(() => {
+    var model = Model {}
+    for step in steps { model.step(step) }
+  })
+}

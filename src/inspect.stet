@@ -81,7 +81,11 @@ pub fn show_output(slot: Slot) {
   known = slot.read()
   if known.latest() is some(:retired) { fail Problem.retired }
   var recorded = Playback.open(slot, known.latest_attempt() else fail Problem.no_such_key)
-  _ = recorded.catch_up()
+  if known.latest() is some(:completed(completion)) {
+    _ = recorded.finish(completion)
+  } else {
+    _ = recorded.catch_up()
+  }
 }
 
 fn describe(event: Event) -> Text {

@@ -65,6 +65,7 @@ expect_file killed ran
 printf x >> "$(echo keys/"$(printf bytes | sha256sum | cut -c1-64)"/*.output)"
 expect_exit 125 run bytes sh -c "$copy" < in
 expect_file out ""
+expect_exit 125 show --output bytes
 expect_file effects ran
 
 # The records go in --dir, $ONCE_DIR, $XDG_STATE_HOME or $HOME, whichever comes first.

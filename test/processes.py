@@ -3,6 +3,7 @@
 import hashlib
 import os
 import random
+import resource
 import signal
 import subprocess
 import sys
@@ -155,7 +156,9 @@ def test_no_check_runs_while_a_helper_without_the_lock_may_still_act():
     for both in (False, True):
         expect_helper_is_waited_for(f"captured-{both}", both, captured)
         expect_helper_is_waited_for(f"plain-{both}", both)
-    expect_helper_is_waited_for("cleared", True, captured + ", env={}, start_new_session=True")
+    # This one has only the second mark, which isn't given under a real limit.
+    if resource.getrlimit(resource.RLIMIT_FSIZE)[0] == resource.RLIM_INFINITY:
+        expect_helper_is_waited_for("cleared", True, captured + ", env={}, start_new_session=True")
     expect_helper_is_waited_for("limited", True, captured, setup="ulimit -f 9999")
     inner = [os.environ["PROGRAM"], "run", "-n", "inner"]
     expect_helper_is_waited_for("nested", True, captured, wrapper=inner)

@@ -42,8 +42,6 @@ proof fn plays_back(chunks: [Chunk], stream: Stream) {
     plays_back(chunks[1..], stream)
     plays_first(chunks[0], chunks[1..].flat_map(chunk => chunk.frame()), stream)
     prove chunks == [chunks[0]] + chunks[1..]
-    flat_map_join([chunks[0]], chunks[1..], chunk => chunk.frame())
-    flat_map_join([chunks[0]], chunks[1..], chunk => chunk.part_of(stream))
   }
 }
 
@@ -142,7 +140,6 @@ pub fn Player.verify(self, seal: Seal) {
 
   var found = Sealer.new(), buffer = List.filled(buffer_size, u8(0))
   loop {
-    invariant buffer.size == buffer_size
     invariant every contents: List<u8> {
       if io.holds(@file.name, contents) {
         found.size <= contents.size and found.contents == contents[..found.size]

@@ -30,7 +30,6 @@ pub fn Sealer.add(edit self, bytes: [u8]) {
 
   @size += bytes.size
   @hash.add(bytes)
-  proof @hash.add_appends_input(old @hash, @contents, bytes)
   @contents = proof_only(@contents + bytes)
 }
 
@@ -43,6 +42,5 @@ pub fn Sealer.write(edit self, file: io.File, bytes: [u8]) {
 pub fn Sealer.seal(self) -> Seal {
   claim is_seal_of(result, @contents)
 
-  proof @hash.digest_matches_spec(@contents)
   Seal { size: @size, digest: codec.hex(@hash.digest()) }
 }

@@ -37,9 +37,9 @@ pub spec fn is_silent() -> Bool {
 }
 
 // In each stream, what has been printed since `start` and what's left add up to what was left then.
-spec fn Playback.has_kept_up(self, start: Size, earlier_errors: [u8]) -> Bool {
+pub spec fn Playback.has_kept_up(self, start: Size, earlier_errors: [u8]) -> Bool {
   every contents: List<u8> {
-    if io.holds(@player.file.name, contents) and start <= contents.size {
+    if recording.grows_into(@player.file.name, contents) and start <= contents.size {
       @player.position <= contents.size
         and io.printed() is some(output)
         and output + stream_in(contents[@player.position..], :output)
@@ -152,7 +152,7 @@ pub fn Playback.finish(edit self, completion: Completion) -> u8 {
   claim never uses files except [files.read]
   claim if succeeds { @player.position == completion.seal.size }
   claim every contents: List<u8> {
-    if succeeds and io.holds(old @player.file.name, contents) {
+    if succeeds and recording.grows_into(old @player.file.name, contents) {
       sealing.is_seal_of(completion.seal, contents)
         and old @player.position <= contents.size
         and io.printed() == stream_in(contents[old @player.position..], :output)
@@ -169,11 +169,11 @@ pub fn Playback.finish(edit self, completion: Completion) -> u8 {
 
 pub fn Playback.check_end(self, size: Size) { @player.check_end(size) }
 
-// If the file wasn't changed between reads, it has this seal, and both of its streams have been
+// If the file has only grown, it has this seal, and both of its streams have been
 // printed from their first byte to their last.
 pub spec fn has_printed_whole(path: Path, seal: Seal) -> Bool {
   every contents: List<u8> {
-    if io.holds(path.display(), contents) {
+    if recording.grows_into(path.display(), contents) {
       sealing.is_seal_of(seal, contents)
         and io.printed() == stream_in(contents, :output)
         and any Playback.finish(finished, _) returned _ {

@@ -97,6 +97,23 @@ pub proof fn Recorder.keeps_every_byte(self) {
   }
 }
 
+// Whether the reads so far fit a file that only grew, and held `contents` by the time that it was
+// verified. `io.holds` would be false of any file that a follower saw grow, and so claim nothing.
+pub spec fn grows_into(name: Str, contents: [u8]) -> Bool {
+  (every io.File.read_exact(file, at, size) returned got {
+    if file.name == name and got is some(bytes) {
+      0 <= at <= at + size <= contents.size and bytes == contents[at..at + size]
+    }
+  })
+    and every io.File.read_at(file, at, into) returned count {
+      if file.name == name {
+        0 <= at <= contents.size
+          and count == min(into.size, contents.size - at)
+          and into[..count] == contents[at..at + count]
+      }
+    }
+}
+
 // Reads a recording, which may still be growing.
 pub type Player { pub readonly file: io.File, pub readonly position: Size = 0 }
 
@@ -110,7 +127,7 @@ pub fn Player.next(edit self) -> Chunk? {
   claim @file.name == old @file.name and old @position <= @position
   claim if succeeds and result is none { @position == old @position }
   claim every contents: List<u8> {
-    if succeeds and result is some(chunk) and io.holds(@file.name, contents) {
+    if succeeds and result is some(chunk) and grows_into(@file.name, contents) {
       old @position < @position <= contents.size and every stream: Stream {
         stream_in(contents[old @position..], stream)
           == chunk.part_of(stream) + stream_in(contents[@position..], stream)
@@ -135,13 +152,13 @@ pub fn Player.next(edit self) -> Chunk? {
 pub fn Player.verify(self, seal: Seal) {
   claim never uses files except [files.read]
   claim every contents: List<u8> {
-    if succeeds and io.holds(@file.name, contents) { sealing.is_seal_of(seal, contents) }
+    if succeeds and grows_into(@file.name, contents) { sealing.is_seal_of(seal, contents) }
   }
 
   var found = Sealer.new(), buffer = List.filled(buffer_size, u8(0))
   loop {
     invariant every contents: List<u8> {
-      if io.holds(@file.name, contents) {
+      if grows_into(@file.name, contents) {
         found.size <= contents.size and found.contents == contents[..found.size]
       }
     }

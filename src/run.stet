@@ -106,12 +106,29 @@ fn follow(slot: Slot, started: History, attempt: Attempt) -> u8? {
     last Slot.read returned later
       and later.entries.get(started.entries.size)?.event is some(:completed(completion))
       and status == completion.exit_status
+      and Playback.finish(_, completion) returned _
       and playback.has_printed_whole(slot.output_path(attempt.id), completion.seal)
   }
 
   var live = Playback.open(slot, attempt)
   if live.follow(slot, started, attempt) is some(:completed(completion)) {
-    return live.finish(completion)
+    prove live.player.file.name == slot.output_path(attempt.id).display()
+    prove live.has_kept_up(0, [])
+    status = live.finish(completion)
+    prove every contents: List<u8> {
+      if recording.grows_into(live.player.file.name, contents) {
+        contents.size == completion.seal.size
+      }
+    }
+
+    prove every contents: List<u8> {
+      if recording.grows_into(live.player.file.name, contents) {
+        io.printed() == recording.stream_in(contents, :output)
+      }
+    }
+
+    prove playback.has_printed_whole(slot.output_path(attempt.id), completion.seal)
+    return status
   }
 
   if live.has_printed() { fail Problem.interrupted }

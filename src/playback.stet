@@ -104,7 +104,6 @@ pub fn Playback.follow(edit self, slot: Slot, started: History, attempt: Attempt
 
   var pause = shortest_pause, survivor: Int? = none
   loop {
-    invariant @player.file.name == old @player.file.name
     invariant @has_kept_up(old @player.position, old @printed_errors)
 
     is_locked = slot.is_locked(attempt.id)

@@ -89,17 +89,25 @@ def test_a_stalled_runner_gives_up_its_attempt_once_the_command_is_killed():
     assert finish(runner)[:2] == (122, bytes(3000000))
 
 
-def test_a_recording_that_is_cut_while_it_is_printed_fails_the_call():
-    words = ["run", "cut", "head", "-c", "3000000", "/dev/zero"]
+def expect_damage_while_printing_is_noticed(key, damage):
+    words = ["run", key, "head", "-c", "3000000", "/dev/zero"]
     runner = start(*words)
-    wait_until(lambda: b"\nstate    completed\n" in once("show", "cut")[1])
-    duplicate = start(*words)
-    assert duplicate.stdout.read(1) == b"\0"  # It has verified the recording, and now stalls.
-    [recording] = Path("keys", hashlib.sha256(b"cut").hexdigest()).glob("*.output")
-    os.truncate(recording, 2000000)
-    for caller in (duplicate, runner):
+    wait_until(lambda: b"\nstate    completed\n" in once("show", key)[1])
+    readers = [start(*words), start("show", "--output", key)]
+    for reader in readers:
+        assert reader.stdout.read(1) == b"\0"  # It has verified the recording, and now stalls.
+    [recording] = Path("keys", hashlib.sha256(key.encode()).hexdigest()).glob("*.output")
+    with open(recording, "r+b") as file:
+        file.seek(-1, os.SEEK_END)
+        damage(file)
+    for caller in (*readers, runner):
         code, _, errors = finish(caller)
-        assert code == 125 and errors.endswith(b" is damaged\n"), (code, errors)
+        assert code == 125 and errors.endswith(b" is damaged\n"), (key, code, errors)
+
+
+def test_a_recording_that_is_damaged_while_it_is_printed_fails_the_call():
+    expect_damage_while_printing_is_noticed("cut", lambda file: file.truncate(2000000))
+    expect_damage_while_printing_is_noticed("overwritten", lambda file: file.write(b"X"))
 
 
 def test_no_check_runs_while_a_dead_runners_command_may_still_act():

@@ -189,6 +189,13 @@ pub fn replay(slot: Slot, attempt: Attempt, completion: Completion) -> u8 {
       and has_printed_whole(slot.output_path(attempt.id), completion.seal)
   }
 
+  // Whatever happens to the file meanwhile, the output is that of a recording with the saved seal.
+  claim if succeeds {
+    any contents: List<u8> {
+      sealing.is_seal_of(completion.seal, contents) and io.printed() == stream_in(contents, :output)
+    }
+  }
+
   // It prints nothing until the whole recording has been verified.
   claim before Playback.catch_up(_) { Player.verify(seal: completion.seal) returned _ }
 

@@ -36,31 +36,24 @@ pub spec fn is_silent() -> Bool {
   io.printed() == [] and Stdout.write never called and Console.print never called
 }
 
-// In each stream, what has been printed since `start` and what's left add up to what was left then.
-pub spec fn Playback.has_kept_up(self, start: Size, earlier_errors: [u8]) -> Bool {
-  every contents: List<u8> {
-    if recording.grows_into(@player.file.name, contents) and start <= contents.size {
-      @player.position <= contents.size
-        and io.printed() is some(output)
-        and output + stream_in(contents[@player.position..], :output)
-          == stream_in(contents[start..], :output)
-        and @printed_errors + stream_in(contents[@player.position..], :error)
-          == earlier_errors + stream_in(contents[start..], :error)
-    }
-  }
-    and start <= @player.position
-    and if start == @player.position { is_silent() }
+// Each stream has printed just what has been played since `earlier`.
+pub spec fn Playback.has_kept_up(self, earlier: Playback) -> Bool {
+  io.printed() is some(output)
+    and earlier.player.played(:output) + output == @player.played(:output)
+    and (if earlier.has_printed_errors() { @has_printed_errors() })
+    and earlier.player.sealer.size <= @player.sealer.size
+    and if earlier.player.sealer.size == @player.sealer.size { is_silent() }
 }
+
+pub spec fn Playback.has_printed_errors(self) -> Bool { @printed_errors == @player.played(:error) }
 
 // Prints all that has been recorded so far, and returns whether any of it was new.
 pub fn Playback.catch_up(edit self) -> Bool {
-  claim @player.file.name == old @player.file.name
-  claim if succeeds { @has_kept_up(old @player.position, old @printed_errors) }
+  claim if succeeds { @has_kept_up(old self) }
 
   var is_new = false
   while @player.next() is some(chunk) {
-    invariant @player.file.name == old @player.file.name
-    invariant @has_kept_up(old @player.position, old @printed_errors)
+    invariant @has_kept_up(old self)
 
     is_new = true
     match chunk.stream {
@@ -96,15 +89,14 @@ fn Playback.write_errors(edit self, bytes: [u8]) {
 // Prints the output as it arrives, until the attempt that `started` ends with is over. Returns its
 // outcome, or none if that's unknown. The last of the output may still be unprinted.
 pub fn Playback.follow(edit self, slot: Slot, started: History, attempt: Attempt) -> Event? {
-  claim @player.file.name == old @player.file.name
-  claim if succeeds { @has_kept_up(old @player.position, old @printed_errors) }
+  claim if succeeds { @has_kept_up(old self) }
   claim if succeeds {
     last Slot.read returned later and result == later.entries.get(started.entries.size)?.event
   }
 
   var pause = shortest_pause, survivor: Int? = none
   loop {
-    invariant @has_kept_up(old @player.position, old @printed_errors)
+    invariant @has_kept_up(old self)
 
     is_locked = slot.is_locked(attempt.id)
     if slot.has_moved_on(started) { break }
@@ -149,56 +141,49 @@ pub fn Playback.finish(edit self, completion: Completion) -> u8 {
 
   // Both streams are printed from where they had got to, up to the sealed end.
   claim never uses files except [files.read]
-  claim if succeeds { @player.position == completion.seal.size }
-  claim every contents: List<u8> {
-    if succeeds and recording.grows_into(old @player.file.name, contents) {
-      sealing.is_seal_of(completion.seal, contents)
-        and old @player.position <= contents.size
-        and io.printed() == stream_in(contents[old @player.position..], :output)
-        and @printed_errors
-          == old @printed_errors + stream_in(contents[old @player.position..], :error)
-    }
+  claim if succeeds {
+    @has_kept_up(old self) and @has_played_whole(completion.seal)
   }
 
   @player.verify(completion.seal)
   _ = @catch_up()
-  @check_end(completion.seal.size)
+  @check_end(completion.seal)
+  proof @player.keeps_every_byte()
   completion.exit_status
 }
 
-pub fn Playback.check_end(self, size: Size) { @player.check_end(size) }
+pub fn Playback.check_end(self, seal: Seal) { @player.check_end(seal) }
 
-// If the file has only grown, it has this seal, and both of its streams have been
-// printed from their first byte to their last.
-pub spec fn has_printed_whole(path: Path, seal: Seal) -> Bool {
-  every contents: List<u8> {
-    if recording.grows_into(path.display(), contents) {
-      sealing.is_seal_of(seal, contents)
-        and io.printed() == stream_in(contents, :output)
-        and any Playback.finish(finished, _) returned _ {
-          finished.printed_errors == stream_in(contents, :error)
-        }
-    }
+spec fn Playback.has_played_whole(self, seal: Seal) -> Bool {
+  sealing.is_seal_of(seal, @player.sealer.contents) and every stream: recording.Stream {
+    @player.played(stream) == stream_in(@player.sealer.contents, stream)
   }
+}
+
+// What has been printed is both streams of a recording with this seal, from their first byte to
+// their last. That supposes nothing about the file.
+pub spec fn has_printed_whole(seal: Seal) -> Bool {
+  last Playback.check_end(finished, _) returned _
+    and sealing.is_seal_of(seal, finished.player.sealer.contents)
+    and io.printed() == stream_in(finished.player.sealer.contents, :output)
+    and finished.printed_errors == stream_in(finished.player.sealer.contents, :error)
 }
 
 // Prints all of a completed attempt's output, and returns its exit status.
 pub fn replay(slot: Slot, attempt: Attempt, completion: Completion) -> u8 {
   claim if succeeds {
-    result == completion.exit_status
-      and has_printed_whole(slot.output_path(attempt.id), completion.seal)
-  }
-
-  // Whatever happens to the file meanwhile, the output is that of a recording with the saved seal.
-  claim if succeeds {
-    any contents: List<u8> {
-      sealing.is_seal_of(completion.seal, contents) and io.printed() == stream_in(contents, :output)
-    }
+    result == completion.exit_status and has_printed_whole(completion.seal)
   }
 
   // It prints nothing until the whole recording has been verified.
   claim before Playback.catch_up(_) { Player.verify(seal: completion.seal) returned _ }
 
   var whole = Playback.open(slot, attempt)
-  whole.finish(completion)
+  prove whole.player.played(:output) == [] and whole.has_printed_errors()
+  status = whole.finish(completion)
+  prove io.printed() == whole.player.played(:output)
+  prove whole.has_printed_errors()
+  prove io.printed() == stream_in(whole.player.sealer.contents, :output)
+  prove whole.printed_errors == stream_in(whole.player.sealer.contents, :error)
+  status
 }

@@ -23,5 +23,7 @@ pub table Problem     | exit_code: u8 | message: Str {
 
 // Prints the message on standard error, and returns the code.
 pub fn report(exit_code: u8, message: Str) -> u8 {
+  claim result == exit_code
+
   io.report(exit_code, "once: {system.unquoted_line(message)}")
 }

@@ -75,7 +75,8 @@ pub fn Recorder.add(edit self, chunk: Chunk) {
   @chunks = proof_only(@chunks + [chunk])
 }
 
-pub fn Recorder.size(self) -> Size { @sealer.size }
+// The seal of what has been written, which may not be durable.
+pub fn Recorder.written(self) -> Seal { @sealer.seal() }
 
 // Makes the recording durable.
 pub fn Recorder.seal(self) -> Seal {
@@ -114,38 +115,47 @@ pub spec fn grows_into(name: Str, contents: [u8]) -> Bool {
     }
 }
 
-// Reads a recording, which may still be growing.
-pub type Player { pub readonly file: io.File, pub readonly position: Size = 0 }
+// Reads a recording, which may still be growing. It keeps the seal of the very bytes that it has
+// handed out, since the file could change between two reads.
+pub type Player {
+  pub readonly file: io.File,
+  pub readonly sealer: Sealer = Sealer.new(),
+  pub readonly chunks: ProofOnly<List<Chunk>> = proof_only([]),
+}
+  claim @sealer.contents == @chunks.flat_map(chunk => chunk.frame())
+  claim every chunk in @chunks { chunk.bytes.size < 1 << 32 }
 
 pub fn Player.open(path: Path) -> Player { Player { file: io.open(path) } }
 
-pub fn Player.has_played(self) -> Bool { @position > 0 }
+pub fn Player.has_played(self) -> Bool { @sealer.size > 0 }
+
+// All that it has handed out of one stream.
+pub spec fn Player.played(self, stream: Stream) -> [u8] {
+  @chunks.flat_map(chunk => chunk.part_of(stream))
+}
 
 // Returns the next chunk, or none if it hasn't all been written.
 pub fn Player.next(edit self) -> Chunk? {
   claim never uses files except [files.read]
-  claim @file.name == old @file.name and old @position <= @position
-  claim if succeeds and result is none { @position == old @position }
-  claim every contents: List<u8> {
-    if succeeds and result is some(chunk) and grows_into(@file.name, contents) {
-      old @position < @position <= contents.size and every stream: Stream {
-        stream_in(contents[old @position..], stream)
-          == chunk.part_of(stream) + stream_in(contents[@position..], stream)
-      }
-    }
+  claim if succeeds and result is none { identical(self, old self) }
+  claim if succeeds and result is some(chunk) {
+    @chunks == old @chunks + [chunk] and old @sealer.size < @sealer.size
   }
 
-  header = try @file.read_exact(@position, header_size)
+  header = try @file.read_exact(@sealer.size, header_size)
   stream = Stream.all.first_where(known => known.tag == header[0])
     else fail Damaged { path: @file.name }
   size = Int(header.le32(1) else panic("the header is whole"))
-  start = @position + header_size
+  start = @sealer.size + header_size
 
   // A damaged size mustn't choose how much memory is allocated.
   if size > @file.size() - start { return none }
   bytes = try @file.read_exact(start, size)
-  @position = start + size
-  Chunk { stream, bytes }
+  chunk = Chunk { stream, bytes }
+  @sealer.add(header)
+  @sealer.add(chunk.bytes)
+  @chunks = proof_only(@chunks + [chunk])
+  chunk
 }
 
 // Fails unless the file is exactly what its recorder sealed.
@@ -171,7 +181,16 @@ pub fn Player.verify(self, seal: Seal) {
   if found.seal() != seal { fail Damaged { path: @file.name } }
 }
 
-// Fails unless it has played just this much. To `next`, a file that was cut looks unfinished.
-pub fn Player.check_end(self, size: Size) {
-  if @position != size { fail Damaged { path: @file.name } }
+// Fails unless what it has played is exactly what the recorder sealed.
+pub fn Player.check_end(self, seal: Seal) {
+  claim if succeeds { sealing.is_seal_of(seal, @sealer.contents) }
+
+  if @sealer.seal() != seal { fail Damaged { path: @file.name } }
+}
+
+// Each stream that a player has handed out is that stream of the bytes that it has sealed.
+pub proof fn Player.keeps_every_byte(self) {
+  claim every stream: Stream { @played(stream) == stream_in(@sealer.contents, stream) } by {
+    plays_back(@chunks, stream)
+  }
 }

@@ -25,6 +25,7 @@ test "a follower gets every chunk once, wherever it catches up with the writer" 
 
   expect played == chunks
   player.verify(seal)
+  player.check_end(seal)
 }
 
 test "a recording that was changed, cut or extended doesn't pass for the original" {

@@ -1,7 +1,7 @@
 // Answers one request: runs it, follows whoever is running it, or replays its result.
 import io
 import ./command { Ending }
-import ./history { Attempt, Completion, Event, History, Request }
+import ./history { Attempt, Completion, Event, History, Request, Seal }
 import ./input { Input }
 import ./playback { Playback }
 import ./problem { Problem }
@@ -44,16 +44,27 @@ pub fn answer(slot: Slot, request: Request, given: Input, check: Text?) -> u8 {
       }
   }
 
-  // It gets all of that recording, or of what a settlement supplied, and no other output.
+  // It gets all of that recording, and no other output.
+  claim if succeeds {
+    last Slot.look returned seen
+      and if seen.history.latest() is some(:completed(completion)) {
+        playback.has_printed_whole(completion.seal)
+      }
+  }
+
+  // After "happened", it gets what the settlement supplied.
+  claim if succeeds {
+    last Slot.look returned seen
+      and if seen.history.latest() is some(:happened(_, substitute)) {
+        result == substitute.exit_status and io.printed() == substitute.output
+      }
+  }
+
+  // An attempt with no outcome only gives a status to its follower, and a retired key gives none.
   claim if succeeds {
     last Slot.look returned seen and match seen.history.latest() {
-      some(:completed(completion)) => seen.history.latest_attempt() is some(attempt)
-        and playback.has_printed_whole(slot.output_path(attempt.id), completion.seal)
-      some(:happened(_, substitute)) =>
-        result == substitute.exit_status and io.printed() == substitute.output
       some(:started(_)) => last follow returned some(status) and result == status
-      some(:retired) => false
-      none | some(:no_effect(_)) => true
+      latest => latest is not some(:retired)
     }
   }
 
@@ -107,27 +118,17 @@ fn follow(slot: Slot, started: History, attempt: Attempt) -> u8? {
       and later.entries.get(started.entries.size)?.event is some(:completed(completion))
       and status == completion.exit_status
       and Playback.finish(_, completion) returned _
-      and playback.has_printed_whole(slot.output_path(attempt.id), completion.seal)
+      and playback.has_printed_whole(completion.seal)
   }
 
   var live = Playback.open(slot, attempt)
+  prove live.player.played(:output) == [] and live.has_printed_errors()
   if live.follow(slot, started, attempt) is some(:completed(completion)) {
-    prove live.player.file.name == slot.output_path(attempt.id).display()
-    prove live.has_kept_up(0, [])
     status = live.finish(completion)
-    prove every contents: List<u8> {
-      if recording.grows_into(live.player.file.name, contents) {
-        contents.size == completion.seal.size
-      }
-    }
-
-    prove every contents: List<u8> {
-      if recording.grows_into(live.player.file.name, contents) {
-        io.printed() == recording.stream_in(contents, :output)
-      }
-    }
-
-    prove playback.has_printed_whole(slot.output_path(attempt.id), completion.seal)
+    prove io.printed() == live.player.played(:output)
+    prove live.has_printed_errors()
+    prove io.printed() == recording.stream_in(live.player.sealer.contents, :output)
+    prove live.player.played(:error) == recording.stream_in(live.player.sealer.contents, :error)
     return status
   }
 
@@ -151,13 +152,13 @@ fn try_to_run(slot: Slot, known: History, request: Request, given: Input) -> u8?
   // The runner's caller follows the recording as any duplicate does. So if it stops reading or goes
   // away, that affects neither the command nor the duplicates.
   var held = some(files)  // The lock goes when the recording ends, however long the printing takes.
-  (ending, recorded_size) = live.print_during(() => {
+  (ending, recorded) = live.print_during(() => {
     record(slot, started, request, given, held.take() else panic("this is called once"))
   })
 
   match ending {
     :exited(status) => {
-      live.check_end(recorded_size)
+      live.check_end(recorded)
       status
     }
     :not_started(status, reason) => problem.report(status, "can't run the command: {reason}")
@@ -166,7 +167,7 @@ fn try_to_run(slot: Slot, known: History, request: Request, given: Input) -> u8?
   }
 }
 
-// Runs the command, and adds its outcome to the history if that's known. Also returns the size of
+// Runs the command, and adds its outcome to the history if that's known. Also returns the seal of
 // the recording.
 fn record(
   slot: Slot,
@@ -174,7 +175,7 @@ fn record(
   request: Request,
   given: Input,
   take files: AttemptFiles,
-) -> (Ending, Size) {
+) -> (Ending, Seal) {
   proved require started.latest() is some(:started(_))
   proved require request.input_digest == given.digest
 
@@ -195,7 +196,7 @@ fn record(
     ending = :cut_off("the command's end couldn't be saved: {e}")
   }
 
-  (ending, recorder.size())
+  (ending, recorder.written())
 }
 
 fn save_outcome(slot: Slot, started: History, ending: Ending, recorder: Recorder) {

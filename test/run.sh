@@ -33,6 +33,11 @@ for _ in 1 2; do
   expect_file both "$(printf 'a\nb\nc')"
 done
 
+# A full disk isn't a reader that went away.
+code=0
+"$PROGRAM" run warns sh -c 'echo low stock >&2' 2> /dev/full || code=$?
+[ "$code" = 125 ] || fail "errors were lost to a full disk, but the status is $code"
+
 # Keys and arguments may be any bytes.
 odd=$(printf '../\377\n')
 for _ in 1 2; do

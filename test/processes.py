@@ -5,6 +5,7 @@ import os
 import random
 import resource
 import signal
+import socket
 import subprocess
 import sys
 import time
@@ -79,6 +80,41 @@ def test_a_runner_whose_reader_stalls_or_leaves_holds_nobody_up():
                 assert runner.wait(60) == 141, key
             else:
                 assert finish(runner) == expected, key
+
+
+def test_lost_output_gives_141_if_its_reader_has_gone_and_otherwise_125():
+    def without_reader(ends):
+        os.close(ends[0])
+        return ends[1]
+
+    sinks = [
+        ("pipe", without_reader(os.pipe()), 141),
+        ("socket", without_reader([end.detach() for end in socket.socketpair()]), 141),
+        ("full", os.open("/dev/full", os.O_WRONLY), 125),
+    ]
+    wrong = []
+    for name, sink, expected in sinks:
+        for stream in ("stdout", "stderr"):
+            folder = ["--dir", f"{name}-{stream}"]
+            once(*folder, "run", "killed", "sh", "-c", "kill -9 $$")
+            run = ["run", "both", "sh", "-c", "echo out; echo error >&2"]
+            calls = [run, run, ["show", "--output", "both"]]
+            if stream == "stdout":
+                calls += [
+                    ["list"],
+                    ["show", "both"],
+                    ["check", "killed", "echo happened; echo receipt"],
+                    ["run", "killed", "sh", "-c", "kill -9 $$"],
+                    ["retire", "both"],
+                    ["retire", "--older-than", "0s"],
+                ]
+            for words in calls:
+                streams = {"stdin": subprocess.DEVNULL, "stdout": PIPE, "stderr": PIPE, stream: sink}
+                call = subprocess.run([os.environ["PROGRAM"], *folder, *words], timeout=60, **streams)
+                if call.returncode != expected:
+                    wrong.append((name, stream, words[:2], call.returncode))
+        os.close(sink)
+    assert not wrong, wrong
 
 
 def test_a_stalled_runner_gives_up_its_attempt_once_the_command_is_killed():

@@ -31,7 +31,8 @@
   gets no input, and writes to its caller's standard error.
 - If the caller's reader goes away, the command still runs to its end, and the call exits with 141.
 - If the disk fills or fails, the command still runs to its end, and the outcome is unknown.
-- A request's age counts from its outcome. `retire --older-than` passes over a key that's in use.
+- A request's age counts from its outcome. `retire --older-than` passes over a key that's in use,
+  and stops with 141 if its reader goes away.
 - Retiring keeps a key's history, with its command line and any output that a settlement supplied.
 - A key can have at most 131,062 bytes, since Linux has to pass it in `ONCE_KEY`.
 - The first release's entries are still read, but they have no checksum or stub, so a change to one or

@@ -82,8 +82,14 @@ fn Playback.write_errors(edit self, bytes: [u8]) {
     Stderr.write(bytes) is :done
   }
 
-  if not is_written { fail io.Error { path: "standard error", reason: :closed } }
+  if not is_written { fail stderr_failure() }
   @printed_errors = proof_only(@printed_errors + bytes)
+}
+
+// A connection calls every failure "closed", but only a pipe or a socket has a reader to go away.
+fn stderr_failure() -> io.Error {
+  had_reader = io.stat("/dev/stderr")?.kind is some(:pipe | :socket)
+  io.Error { path: "standard error", reason: if had_reader { :closed } else { :other } }
 }
 
 // Prints the output as it arrives, until the attempt that `started` ends with is over. Returns its

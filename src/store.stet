@@ -70,7 +70,7 @@ fn slot_if_in_place(name: Str, path: Path, folder: io.Folder, take lock: io.Lock
 }
 
 // Visits the name of each key's folder. One that fails is reported, and doesn't hide the others.
-// Returns whether all succeeded.
+// Returns whether all succeeded. It stops if the reader of the output has gone.
 pub fn each_name(root: Path, visit: fn(Str) fails io.Error | Damaged) -> Bool {
   names = io.list_names(root) catch io.Error { reason: :missing, .. } { return true }
 
@@ -81,6 +81,7 @@ pub fn each_name(root: Path, visit: fn(Str) fails io.Error | Damaged) -> Bool {
   for name in names {
     if codec.from_hex(name)?.size != 32 { continue }
     visit(name) catch e {
+      if e is io.Error(failure) and failure.reason is :closed { fail failure }
       Log.line("once: {e}")
       is_whole = false
     }

@@ -12,7 +12,7 @@ const sent = CommandResult { exit_code: 3, stdout: "sending\nreceipt 7\n", stder
 
 fn with_once(scene: fn()) {
   scenarios.run(main, autostart: false, settings: ["ONCE_DIR=keys"], () => {
-    write_file("/proc/version", "Linux")
+    write_file("/proc/self/stat", "1 (once) R")
     Exec.register("send", Script {
       steps: [:stdout("sending\n"), :stderr("low stock\n"), :sleep(1s), :stdout("receipt 7\n")],
       code: 3,
@@ -470,6 +470,18 @@ test "an attempt is running for as long as one of its processes is, even without
     remove_file("/proc/77/stat")
     expect retry.wait_for_exit(1s) == 122 and Exec.calls.size == 2
     expect run_command("run --check absent a send") == sent
+  })
+}
+
+test "an attempt isn't settled where /proc is only an empty folder" {
+  with_once(() => {
+    interrupt("a")
+    remove_file("/proc/self/stat")
+    for line in ["run --check absent a send", "settle a no-effect", "check a absent", "list"] {
+      expect run_command(line).exit_code == 125
+    }
+
+    expect Exec.calls == [["send"]]
   })
 }
 

@@ -18,7 +18,7 @@ test "of the callers that saw the same history, just one adds to it" {
 }
 
 test "an attempt is running while its lock is held, and unknown after that" {
-  Fs.write_file("/proc/version", "Linux")
+  Fs.write_file("/proc/self/stat", "1 (once) R")
   slot = open_or_create("keys", "k")
   expect slot.look().state == :unused
   files = slot.prepare_attempt()

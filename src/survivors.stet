@@ -44,7 +44,14 @@ fn Marks.are_of(self, attempt_id: Str) -> Bool {
 // began, has none left.
 pub type Census { running: List<Marks> }
 
+fn own_stat() -> Path { "/proc/self/stat" }
+
 pub fn census() -> Census {
+  // Finding no process only counts in a /proc that shows this one.
+  claim if succeeds {
+    any io.read(path, _) returned _ { path == own_stat() }
+  }
+
   // A process may fork and end before it's read, or even while the folder is being listed. So the
   // listing is repeated until all that was new in it could be read.
   var running = List<Marks>(), seen = Set<Int>(), is_first = true

@@ -52,6 +52,8 @@ pub fn census() -> Census {
     any io.read(path, _) returned _ { path == own_stat() }
   }
 
+  _ = io.read(own_stat())
+
   // A process may fork and end before it's read, or even while the folder is being listed. So the
   // listing is repeated until all that was new in it could be read.
   var running = List<Marks>(), seen = Set<Int>(), is_first = true

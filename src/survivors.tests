@@ -3,6 +3,7 @@ import system { FakeDisk }
 with Fs, Disk, FileInfo, FileControl = FakeDisk.new()
 
 fn add_process(pid: Int, variable: Str, limit: Str, state: Str = "S", thread_count: Int = 1) {
+  Fs.write_file("/proc/self/stat", "1 (once) R")
   Fs.write_file("/proc/{pid}/environ", "HOME=/\u{0}{variable}\u{0}")
   Fs.write_file(
     "/proc/{pid}/limits",

@@ -57,6 +57,11 @@ expect_file out 5000
 expect_exit 0 run outer "$PROGRAM" run inner sh -c 'set -- $ONCE_ATTEMPTS; echo $#'
 expect_file out 2
 
+# A script that asks for its own request is refused, since it would be waiting for itself.
+echo 'echo began; timeout --foreground 5 "$PROGRAM" run itself sh job' > job
+expect_exit 121 run itself sh job
+expect_file out began
+
 # A missing program had no effect, so it's tried again. One that was killed may have had one.
 expect_exit 127 run missing ./later
 printf '#!/bin/sh\necho here\n' > later

@@ -208,6 +208,31 @@ def test_no_check_runs_while_a_helper_without_the_lock_may_still_act():
     expect_helper_is_waited_for("nested", True, captured, wrapper=inner)
 
 
+def test_no_process_of_an_attempt_waits_for_that_attempt():
+    marks = {"both": "", "variable": "ulimit -f 9999;"}
+    if resource.getrlimit(resource.RLIMIT_FSIZE)[0] == resource.RLIM_INFINITY:
+        marks["limit"] = "unset ONCE_ATTEMPTS;"
+    for mark, setup in marks.items():
+        for kills_runner in (False, True):
+            key = f"own-{mark}-{kills_runner}"
+            retry = f'timeout 20 "$PROGRAM" run --check "echo no-effect" {key} sh {key}'
+            # The helper goes on once the command has exited, so the runner's death spares it.
+            Path(key).write_text(
+                f"(while kill -0 $$; do sleep 0.02; done 2> /dev/null; touch {key}-began\n"
+                f"{wait_for(key + '-go')}; {setup} {retry} > /dev/null 2>&1\n"
+                f"echo $? > {key}-new; mv {key}-new {key}-status) &"
+            )
+            runner = start("run", key, "sh", key)
+            wait_until(Path(f"{key}-began").exists)
+            if kills_runner:
+                runner.kill()
+                runner.wait()
+            Path(f"{key}-go").touch()
+            wait_until(Path(f"{key}-status").exists)
+            assert Path(f"{key}-status").read_text() == "121\n", key
+            assert finish(runner)[0] == (-signal.SIGKILL if kills_runner else 0), key
+
+
 def test_a_helper_that_keeps_moving_to_a_new_process_is_waited_for():
     Path("orders").touch()
     command = """

@@ -26,6 +26,8 @@
 - An attempt with no outcome counts as running while any process that it started has descriptor 100
   or one of the two marks that README.md describes. If /proc can't be read, or doesn't show the caller
   itself, the call fails with 125.
+- A duplicate that's itself one of the running attempt's processes is refused with 121, since it
+  would wait for itself.
 - A duplicate that has printed part of an attempt exits with 122 if that attempt is interrupted, even
   with `--check`, so that one call never prints output from two attempts. Call it again.
 - Several duplicates may run the check at once. The first verdict counts. A check has no time limit,

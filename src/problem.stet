@@ -9,6 +9,7 @@ pub table Problem     | exit_code: u8 | message: Str {
   different_arguments | 121           | "refused: the key was used with different arguments"
   different_input     | 121           | "refused: the key was used with different input"
   retired             | 121           | "refused: the key is retired"
+  own_attempt         | 121           | "refused: the request's own command made this call, so it would wait for itself"
   unknown             | 122           | "the outcome is unknown: an attempt was interrupted and isn't settled"
   interrupted         | 122           | "the attempt was interrupted, so its output is incomplete"
   no_verdict          | 122           | "the outcome is still unknown: the check gave no verdict"

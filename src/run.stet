@@ -8,6 +8,7 @@ import ./problem { Problem }
 import ./recording { Player, Recorder }
 import ./settle
 import ./store { AttemptFiles, Slot }
+import ./survivors
 
 // Returns the exit status for the caller.
 pub fn answer(slot: Slot, request: Request, given: Input, check: Text?) -> u8 {
@@ -88,6 +89,8 @@ pub fn answer(slot: Slot, request: Request, given: Input, check: Text?) -> u8 {
       }
       some(:started(attempt)) => if view.state is :unknown {
         _ = settle.by_check(slot, known, check else fail Problem.unknown)
+      } else if survivors.is_within(attempt.id) {
+        fail Problem.own_attempt
       } else if follow(slot, known, attempt) is some(status) {
         return status
       }

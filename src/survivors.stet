@@ -40,6 +40,11 @@ fn Marks.are_of(self, attempt_id: Str) -> Bool {
   @limit is some(limit) and limit == limit_of(attempt_id)
 }
 
+// Whether this very process is one of the attempt's.
+pub fn is_within(attempt_id: Str) -> Bool {
+  marks_of(Process.pid()) is some(marks) and marks.are_of(attempt_id)
+}
+
 // The running processes. An attempt that has none here, and whose lock was free before the census
 // began, has none left.
 pub type Census { running: List<Marks> }

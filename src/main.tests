@@ -201,6 +201,13 @@ test "list gives each request's state, oldest first" {
   })
 }
 
+test "list tells apart keys that differ in a character that can't be printed" {
+  with_once(() => {
+    for key in ["'a\r'", "'a\t'"] { interrupt(key) }
+    expect Set.of(listed("--unknown")).size == 2
+  })
+}
+
 test "a damaged request is reported, hides no other and isn't run again" {
   with_once(() => {
     for key in ["a", "b"] { interrupt(key) }

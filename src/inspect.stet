@@ -2,6 +2,7 @@
 import io
 import printf
 import shlex
+import system
 import time
 import ./history { Event, History, Witness }
 import ./playback { Playback }
@@ -44,7 +45,7 @@ fn row(view: View) -> (Moment, Text) {
   since = view.history.entries.last()?.at else panic("the key has been used")
   request = view.history.request() else panic("a history begins with a start")
   cells = [
-    printable(request.key),
+    key_text(request.key),
     state_name(view.state),
     "{view.history.attempt_count()}",
     time_text(since),
@@ -59,7 +60,7 @@ pub fn show(slot: Slot) {
   view = slot.look()
   request = view.history.request() else fail Problem.no_such_key
   var text = """
-    key      {printable(request.key)}
+    key      {key_text(request.key)}
     state    {state_name(view.state)}
     attempt  {view.history.attempt_count()}
     command  {command_text(request.command)}
@@ -113,5 +114,19 @@ fn time_text(at: Moment) -> Text { time.format(Moment.from_ms(at.ms())) }
 
 fn command_text(words: [Text]) -> Text { printable(shlex.join(words.map(word => word[..]))) }
 
+// An operator has to be able to pass a key back, so one that can't be printed as it is gets a
+// shell's $'...' quotes. So does one that would be taken for that.
+pub fn key_text(key: Str) -> Text {
+  if printable(key) == key and not key.starts_with("$'") { return key }
+
+  var escaped = ""
+  for byte in system.raw_name_bytes(key) {
+    is_plain = byte is ' '..='~' and byte is not '\'' | '\\'
+    escaped.add(if is_plain { "{Char(byte)}" } else { "\\{Int(byte).to_radix(8, 3)}" })
+  }
+
+  "$'{escaped}'"
+}
+
 // Keeps a caller's text from forging a line or a column, or controlling the terminal.
-pub fn printable(text: Str) -> Text { printf.replace_control_chars(text) }
+fn printable(text: Str) -> Text { printf.replace_control_chars(text) }

@@ -193,7 +193,7 @@ test "list gives each request's state, oldest first" {
     _ = start_command("run -n busy send")
     wait(200ms)
     expect listed() == [
-      "tab\u{fffd}bed | completed | 1 | send 'red pens'",
+      "$'tab\\011bed' | completed | 1 | send 'red pens'",
       "lost | unknown | 2 | send",
       "busy | running | 1 | send",
     ]

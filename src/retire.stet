@@ -71,5 +71,5 @@ fn retire(root: Path, slot: Slot, known: History, forgets: Bool) {
   if forgets { slot.forget(root, retired) }
 
   request = known.request() else panic("a history begins with a start")
-  if forgets or not was_retired { io.write_stdout("{inspect.printable(request.key)}\n") }
+  if forgets or not was_retired { io.write_stdout("{inspect.key_text(request.key)}\n") }
 }

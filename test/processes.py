@@ -164,7 +164,7 @@ def test_no_check_runs_while_a_dead_runners_command_may_still_act():
 
 
 # README.md's check.
-CHECK = 'grep -qxF "$ONCE_KEY" orders; case $? in 0) echo happened;; 1) echo no-effect;; esac'
+CHECK = 'grep -qxF -- "$ONCE_KEY" orders; case $? in 0) echo happened;; 1) echo no-effect;; esac'
 
 
 def test_the_readmes_check_finds_a_key_that_looks_like_an_option():

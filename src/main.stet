@@ -36,6 +36,8 @@ claim before store.Slot.append(_, known, event) {
 // Entries are only made by `append`, and a key's files are only discarded by retiring it.
 claim never uses io.save_new except [store.Slot.append]
 claim never uses io.remove except [store.Slot.abandon_attempt, retire.by_key, retire.by_age]
+claim never uses io.rename except [store.Slot.forget]
+claim never uses io.remove_tree except [store.Slot.forget]
 claim never uses store.Slot.forget except [retire.by_key, retire.by_age]
 
 // Runs a command at most once for each request key.
@@ -119,6 +121,17 @@ fn command_words(rest: cli.Rest) -> List<Text> {
 }
 
 fn run_request(root: Path, key: Str, words: List<Text>, options: Run) -> u8 {
+  // The request is the caller's own, with all of standard input unless they left that out.
+  claim before run.answer(_, request, given, _) {
+    request.key == key
+      and request.command == words
+      and if options.no_input {
+        given.file is none
+      } else {
+        any input.from_stdin returned received { received.digest == request.input_digest }
+      }
+  }
+
   io.make_folders(root)
   given = if options.no_input { input.empty() } else { input.from_stdin(root) }
   request = Request { key, command: words, input_digest: given.digest }
@@ -137,6 +150,10 @@ fn check_request(slot: store.Slot, line: Str) {
 }
 
 fn settle_request(slot: store.Slot, options: Settle) {
+  claim before settle.by_hand(_, attempt, given) {
+    attempt == options.attempt and (given is none) == (options.finding is :no_effect)
+  }
+
   substitute: Substitute? = match options.finding {
     :happened => Substitute {
       exit_status: options.status else 0,

@@ -25,6 +25,14 @@ fn ask(check: Str, key: Str) -> Verdict? {
     last exec.run returned ran and result == verdict_of(ran.status, ran.unchecked_output)
   }
 
+  // It's the caller's line that runs, and it's told which key to look for.
+  claim before exec.run(command: words, options: given) {
+    identical(words, exec.any_program("/bin/sh", ["-c", "--", check]))
+      and given.env.size == 1
+      and given.env[0].name == "ONCE_KEY"
+      and given.env[0].value == key
+  }
+
   options = exec.Start {
     error: :inherit,
     env: [exec.Variable { name: "ONCE_KEY", value: key }],
@@ -46,6 +54,20 @@ pub fn by_check(slot: Slot, known: History, check: Str) -> History? {
   // "No effect" is only saved if the check said so, and only for the attempt that it was run for.
   claim before Slot.append(_, seen, saved) {
     identical(seen, known) and (saved is not :no_effect(_) or last ask returned some(:no_effect))
+  }
+
+  // Nor is "happened", which would keep an order from ever being sent.
+  claim before Slot.append(_, _, saved) {
+    if saved is not :no_effect(_) {
+      last ask returned some(:happened(output))
+        and saved is :happened(_, given)
+        and given.exit_status == 0
+        and given.output == output
+    }
+  }
+
+  claim before ask(line, key) {
+    line == check and known.request() is some(asked) and asked.key == key
   }
 
   request = known.request() else panic("a history begins with a start")

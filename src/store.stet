@@ -56,6 +56,12 @@ pub data InUse {}
 
 // Like `open`, but keeps everyone else out.
 pub fn open_alone(root: Path, name: Str) -> Slot? {
+  claim if succeeds and result is some(slot) {
+    any io.Folder.lock(_, _, is_shared) returned held {
+      identical(held, slot.lock) and not is_shared
+    }
+  }
+
   path: Path = "{root}/{name}"
   folder = io.Folder.open_to_edit(path) catch io.Error { reason: :missing, .. } { return none }
   lock = folder.lock(wait: glance) catch io.Error { reason: :busy, .. } { fail InUse {} }
@@ -232,6 +238,13 @@ pub fn Slot.look_by_lock(self) -> View {
 // Whether an attempt's runner or command still holds its lock. The kernel releases that however
 // they end, and nobody takes it again.
 pub fn Slot.is_locked(self, attempt_id: Str) -> Bool {
+  claim if succeeds and not result {
+    any io.open(path) returned opened {
+      path == @lock_path(attempt_id)
+        and any io.File.lock(locked, _, _) returned _ { identical(locked, opened) }
+    }
+  }
+
   io.open(@lock_path(attempt_id)).lock(0s, shared: true) catch io.Error { reason: :busy, .. } {
     return true
   }
@@ -244,6 +257,12 @@ pub type AttemptFiles { pub id: Text, pub output: io.File, pub lock: io.File }
 
 // Call this before appending the start, so that nobody sees a live attempt without its lock.
 pub fn Slot.prepare_attempt(self) -> AttemptFiles {
+  claim if succeeds {
+    any io.File.lock(locked, _, is_shared) returned _ {
+      identical(locked, result.lock) and not is_shared
+    }
+  }
+
   id = codec.hex(Random.bytes(16))
   output = io.create_new(@output_path(id), replacing: none)
   lock = io.create_new(@lock_path(id), replacing: none)

@@ -8,6 +8,20 @@
 - **What does a duplicate get once an interrupted attempt is found to have happened?** There's no
   whole original to replay, and a part would pass for the whole. So it gets the output and status
   that the check or the operator supplied, which are nothing and 0 by default.
+- **May `once` require a control group for each attempt?** Here it doesn't. So if the watcher is
+  killed, a helper that has shed the lock and both marks isn't waited for, and a check can let its
+  order be sent twice. A control group would stop that, but needs delegation on each machine.
+- **Should a daemon that an interrupted attempt left keep it running?** Here it does, since it can't
+  be told from a helper. Until it ends, retries wait without a message and `list --unknown` leaves
+  the request out. The alternative is a `settle --force`, which would be an exception to rule 3.
+- **Must a key outlast the loss of its records?** Here a key that loses its folder, or a start with
+  its stub and all after them, runs again. Noticing that takes a second copy in another place.
+- **Should the first release's entries still be believed?** Here they are, so a changed status in one
+  is replayed. Refusing them would fail each of those keys with 125.
+- **Should attempts go on being numbered after `retire --forget`?** Here they begin again at 1, so a
+  `settle` that's repeated late can apply to the key's next use. Numbering on means keeping a record.
+- **Should the records' folder have to be named?** Here it has a default, and may be relative. So a
+  retry with other variables, as under cron, or in another folder, may use other records and run again.
 
 ## Rules that must always hold
 1. My command runs at most once for a key, however many callers send it and whatever crashes.

@@ -26,6 +26,10 @@ pub type Playback {
 }
 
 pub fn Playback.open(slot: Slot, attempt: Attempt) -> Playback {
+  claim if succeeds {
+    result.player.played(:output) == [] and result.has_printed_errors()
+  }
+
   Playback { player: Player.open(slot.output_path(attempt.id)) }
 }
 
@@ -185,7 +189,6 @@ pub fn replay(slot: Slot, attempt: Attempt, completion: Completion) -> u8 {
   claim before Playback.catch_up(_) { Player.verify(seal: completion.seal) returned _ }
 
   var whole = Playback.open(slot, attempt)
-  prove whole.player.played(:output) == [] and whole.has_printed_errors()
   status = whole.finish(completion)
   prove io.printed() == whole.player.played(:output)
   prove whole.has_printed_errors()

@@ -125,7 +125,6 @@ fn follow(slot: Slot, started: History, attempt: Attempt) -> u8? {
   }
 
   var live = Playback.open(slot, attempt)
-  prove live.player.played(:output) == [] and live.has_printed_errors()
   if live.follow(slot, started, attempt) is some(:completed(completion)) {
     status = live.finish(completion)
     prove io.printed() == live.player.played(:output)

@@ -257,6 +257,43 @@ with open("orders", "a") as orders: orders.write("moving\\n")
     assert Path("orders").read_text().split().count("moving") == 1
 
 
+def states(*options):
+    """Returns each listed key's state and attempt number."""
+    rows = [line.split("\t") for line in once("list", *options)[1].decode().splitlines()]
+    return {row[0]: (row[1], row[2]) for row in rows}
+
+
+def time_out(key, line):
+    """Has `timeout` kill a runner whose command has exited, but left its output open."""
+    words = ["timeout", "1", os.environ["PROGRAM"], "run", "-n", key, "sh", "-c", line]
+    assert subprocess.run(words, capture_output=True).returncode == 124
+
+
+def test_a_stranded_attempt_is_listed_and_its_retry_gives_up():
+    line = "sleep 60 & echo $! > sleeper; echo sent"
+    time_out("d", line)
+    sleeper = int(Path("sleeper").read_text())
+    try:
+        assert states("--unknown").get("d") == ("stranded", "1")
+        assert once("settle", "d", "no-effect")[0] == 121
+        began = time.monotonic()
+        check = "touch asked; echo no-effect"
+        code, output, errors = once("run", "-n", "--check", check, "d", "sh", "-c", line)
+        assert (code, output) == (122, b"") and 10 <= time.monotonic() - began < 20
+        assert b"stranded" in errors and b" %d " % sleeper in errors, errors
+        assert not Path("asked").exists()
+    finally:
+        os.kill(sleeper, signal.SIGKILL)
+    wait_until(lambda: states()["d"] == ("unknown", "1"))
+
+
+def test_a_retry_that_outlasts_a_stranded_attempt_prints_only_what_its_check_found():
+    line = "sleep 4 & echo sent"
+    time_out("brief", line)
+    words = ["run", "-n", "--check", "echo happened; echo receipt", "brief", "sh", "-c", line]
+    assert once(*words)[:2] == (0, b"receipt\n")
+
+
 def test_killing_runners_at_random_never_repeats_an_effect():
     line = "sleep 0.01; echo $ONCE_KEY >> ledger; sleep 0.01"
     check = "if grep -qx $ONCE_KEY ledger; then echo happened; else echo no-effect; fi"

@@ -578,7 +578,8 @@ test "whatever fails, losing the start of a command that ran doesn't run it agai
 // A stale settlement names the attempt before the latest.
 type Step =
   | call
-  | call_and_kill
+  | call_and_kill(leaves_process: Bool)
+  | end_process
   | call_with_check
   | call_with_other_input
   | settle(has_happened: Bool, is_stale: Bool)
@@ -588,7 +589,7 @@ type Step =
 type Steps = List<Step> where it.size <= 16
 
 // One key, as README.md describes it.
-type Phase = unused | unknown | cleared | completed | happened | retired
+type Phase = unused | stranded | unknown | cleared | completed | happened | retired
 
 data Model { phase: Phase = :unused, attempt: Int = 0, times_sent: Int = 0 }
 
@@ -596,8 +597,12 @@ fn Model.send(edit self, ending: Phase) {
   self = Model { phase: ending, attempt: @attempt + 1, times_sent: @times_sent + 1 }
 }
 
+const stranded =
+  refusal(122, "the attempt is stranded: its runner has gone, but process 77 is still running")
+
 table answer_in(phase: Phase) -> CommandResult {
   :unused or :cleared or :completed => sent
+  :stranded                         => stranded
   :unknown                          => unknown
   :happened                         => CommandResult { exit_code: 4, stderr: settled_note }
   :retired                          => refusal(121, "refused: the key is retired")
@@ -615,9 +620,14 @@ fn Model.step(edit self, step: Step) {
       if is_free or @phase is :unknown { @send(:completed) }
       expect run_command("run --check absent a send") == answer_in(@phase)
     }
-    :call_and_kill => if is_free {
-      @send(:unknown)
+    :call_and_kill(leaves_process) => if is_free {
+      @send(if leaves_process { :stranded } else { :unknown })
       interrupt("a")
+      if leaves_process { leave_survivor() }
+    }
+    :end_process => if @phase is :stranded {
+      @phase = :unknown
+      remove_file("/proc/77/stat")
     }
     :call_with_other_input => if @phase is not :unused {
       expect run_command("run --check absent a send", input: "x")
@@ -635,7 +645,7 @@ fn Model.step(edit self, step: Step) {
         == if is_allowed { 0 } else { 121 }
     }
     :retire(forgets) => {
-      is_allowed = @phase is not :unused | :unknown
+      is_allowed = @phase is not :unused | :stranded | :unknown
       if is_allowed {
         self = if forgets {
           Model { times_sent: @times_sent }
@@ -651,6 +661,11 @@ fn Model.step(edit self, step: Step) {
   }
 
   expect times_sent() == @times_sent
+
+  // A request that can't complete by itself never hides from the operator.
+  needs_operator = @phase is :stranded | :unknown
+  expect listed("--unknown")
+    == if needs_operator { ["a | {@phase.name} | {@attempt} | send"] } else { [] }
 }
 
 test "any series of calls, kills, settlements and retirements agrees with a model" (steps: Steps) {

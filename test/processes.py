@@ -9,6 +9,7 @@ import socket
 import subprocess
 import sys
 import time
+from concurrent.futures import ThreadPoolExecutor
 from pathlib import Path
 
 os.environ["ONCE_DIR"] = os.path.abspath("keys")
@@ -292,6 +293,84 @@ def test_a_retry_that_outlasts_a_stranded_attempt_prints_only_what_its_check_fou
     time_out("brief", line)
     words = ["run", "-n", "--check", "echo happened; echo receipt", "brief", "sh", "-c", line]
     assert once(*words)[:2] == (0, b"receipt\n")
+
+
+# Prints a line, and leaves a helper. That keeps the lock, the marks or both, as its key says.
+LEAVES_HELPER = """
+import os, resource, time
+key = os.environ["ONCE_KEY"]
+print("sent", flush=True)
+if os.fork() == 0:
+    if "lock" not in key: os.close(100)
+    if "marks" not in key:
+        resource.setrlimit(resource.RLIMIT_FSIZE, (9999, 9999))
+        del os.environ["ONCE_ATTEMPTS"]
+    if "gives-up" in key: os.closerange(1, 3)
+    os.execvp("sh", ["sh", "-c", f"echo $$ > {key}-new; mv {key}-new {key}-helper; exec sleep 60"])
+with open(f"{key}-pids", "w") as file: file.write(f"{os.getpid()} {os.getppid()}")
+if "gives-up" in key: time.sleep(60)
+"""
+
+
+def expect_wait_is_bounded(key):
+    words = ["run", "--check", f"touch {key}-asked", key, sys.executable, "-c", LEAVES_HELPER]
+    runner = start(*words)
+    wait_until(Path(f"{key}-helper").exists)
+    helper = int(Path(f"{key}-helper").read_text())
+    try:
+        follower = start(*words)
+        assert follower.stdout.readline() == b"sent\n", key
+        time.sleep(1)
+        assert states()[key] == ("running", "1") and key not in states("--unknown"), key
+        command, watcher = map(int, Path(f"{key}-pids").read_text().split())
+        if "gives-up" in key:
+            os.kill(watcher, signal.SIGKILL)
+        else:
+            wait_until(lambda: not Path(f"/proc/{command}").exists())
+            runner.kill()
+        began = time.monotonic()
+        assert finish(runner)[0] == (122 if "gives-up" in key else -signal.SIGKILL), key
+
+        retry = start(*words)
+        assert states()[key] == states("--unknown").get(key) == ("stranded", "1"), key
+        shown = once("show", key)[1]
+        assert b"\nstate    stranded\n" in shown, key
+        assert (b"\nprocess  %d\n" % helper in shown) == ("marks" in key), key
+        for refused in (["settle", key, "no-effect"], ["check", key, ":"], ["retire", key]):
+            assert once(*refused)[0] == 121, (key, refused)
+        for caller in (follower, retry):
+            code, output, errors = finish(caller)
+            assert (code, output) == (122, b"") and 9 < time.monotonic() - began < 20, key
+            assert b"stranded" in errors and (b" %d " % helper in errors) == ("marks" in key), key
+        assert not Path(f"{key}-asked").exists(), key
+    finally:
+        os.kill(helper, signal.SIGKILL)
+    wait_until(lambda: states()[key] == ("unknown", "1"))
+
+
+def expect_paused_runner_is_followed(key):
+    words = ["run", key, "sh", "-c", f"echo first; {wait_for(key + '-go')}; echo last; exit 4"]
+    runner = start(*words)
+    assert runner.stdout.readline() == b"first\n"
+    runner.send_signal(signal.SIGSTOP)
+    try:
+        Path(f"{key}-go").touch()
+        follower = start(*words)
+        time.sleep(12)
+        assert follower.poll() is None and states()[key] == ("running", "1")
+    finally:
+        runner.send_signal(signal.SIGCONT)
+    assert finish(follower) == (4, b"first\nlast\n", b"") and finish(runner)[0] == 4
+
+
+def test_a_duplicate_only_waits_without_limit_for_an_attempt_that_its_runner_holds():
+    keys = ["dies-lock-marks", "dies-lock", "dies-marks"]
+    keys += ["gives-up-lock-marks", "gives-up-lock", "gives-up-marks"]
+    with ThreadPoolExecutor(len(keys) + 1) as pool:
+        cases = [pool.submit(expect_wait_is_bounded, key) for key in keys]
+        cases.append(pool.submit(expect_paused_runner_is_followed, "paused"))
+    for case in cases:
+        case.result()
 
 
 def test_killing_runners_at_random_never_repeats_an_effect():

@@ -11,9 +11,6 @@
 - **May `once` require a control group for each attempt?** Here it doesn't. So if the watcher is
   killed, a helper that has shed the lock and both marks isn't waited for, and a check can let its
   order be sent twice. A control group would stop that, but needs delegation on each machine.
-- **Should a daemon that an interrupted attempt left keep it running?** Here it does, since it can't
-  be told from a helper. Until it ends, retries wait without a message and `list --unknown` leaves
-  the request out. The alternative is a `settle --force`, which would be an exception to rule 3.
 - **Must a key outlast the loss of its records?** Here a key that loses its folder, or a start with
   its stub and all after them, runs again. Noticing that takes a second copy in another place.
 - **Should the first release's entries still be believed?** Here they are, so a changed status in one
@@ -30,6 +27,7 @@
 4. A key that I reuse with different arguments or input is refused, and nothing runs.
 5. Every duplicate of a completed request gets exactly the original output bytes and exit status.
 6. Retiring never discards a request that is running or unknown.
+7. Nobody settles, repeats or retires a stranded attempt.
 
 ## Other rules
 - The command gets no descriptors of its caller's, since what came through one, as from `<(...)`,
@@ -37,11 +35,13 @@
 - Variables whose names begin with `STET_` don't reach the command.
 - A key stays tied to its arguments and input even after an attempt that had no effect.
 - An attempt lasts until the command has exited and its output and errors have closed.
-- An attempt with no outcome counts as running while any process that it started has descriptor 100
-  or one of the two marks that README.md describes. If /proc can't be read, or doesn't show the caller
-  itself, the call fails with 125.
-- A duplicate that's itself one of the running attempt's processes is refused with 121, since it
-  would wait for itself.
+- A process is an attempt's if it has descriptor 100 or one of the two marks that README.md describes.
+  If the state depends on /proc, and that can't be read or doesn't show the caller itself, the call
+  fails with 125.
+- An attempt is also stranded during the few seconds in which its dead runner's command is being
+  stopped, and while its runner is an earlier release's, which doesn't show that it holds it.
+- A duplicate that's itself one of a running or stranded attempt's processes is refused with 121,
+  since it would wait for itself.
 - A duplicate that has printed part of an attempt exits with 122 if that attempt is interrupted, even
   with `--check`, so that one call never prints output from two attempts. Call it again.
 - Several duplicates may run the check at once. The first verdict counts. A check has no time limit,

@@ -18,7 +18,7 @@ pub fn list(root: Path, only_unknown: Bool) -> Bool {
     view = slot.look_by_lock()
     if view.unknown_attempt() is some(attempt) {
       unlocked.push((attempt.id, view))
-    } else if view.state is not :unused and not only_unknown {
+    } else if view.state is :stranded or view.state is not :unused and not only_unknown {
       rows.push(row(view))
     }
   })
@@ -27,11 +27,8 @@ pub fn list(root: Path, only_unknown: Bool) -> Bool {
   if not unlocked.is_empty() {
     census = survivors.census()
     for (attempt_id, view) in unlocked {
-      if census.survivor_of(attempt_id) is none {
-        rows.push(row(view))
-      } else if not only_unknown {
-        rows.push(row(View { ..view, state: :running }))
-      }
+      state: State = if census.survivor_of(attempt_id) is none { :unknown } else { :stranded }
+      rows.push(row(View { ..view, state }))
     }
   }
 
@@ -67,7 +64,7 @@ pub fn show(slot: Slot) {
     input    sha256:{request.input_digest}
 
     """
-  if view.state is :running
+  if view.state is :running | :stranded
       and view.history.latest_attempt() is some(attempt)
       and survivors.find(attempt.id) is some(pid) {
     text.add("process  {pid}\n")

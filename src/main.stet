@@ -8,7 +8,7 @@ import ./history { Request, Substitute }
 import ./input
 import ./inspect
 import ./playback
-import ./problem { Problem }
+import ./problem { Problem, Stranded }
 import ./retire
 import ./run
 import ./settle
@@ -26,7 +26,8 @@ claim before command.execute(request, _, files, _) {
 claim before command.execute(_, _, _, _) { not command.execute called }
 claim never uses programs except [command.execute, settle.ask, playback.Playback.write_errors]
 
-// Whichever command settles an attempt, it has just seen that attempt as unknown, and not running.
+// Whichever command settles an attempt, it has just seen that attempt as unknown, and so neither
+// running nor stranded.
 claim before store.Slot.append(_, known, event) {
   if event is :happened(_, _) | :no_effect(:check(_) | :operator) {
     last store.Slot.look returned seen and seen.state is :unknown and identical(seen.history, known)
@@ -68,7 +69,7 @@ data Run {
 Run is cli.Cli { check as "--check LINE", no_input as "-n --no-input" }
 
 data Listing {
-  unknown: Bool,  // only those whose outcome is unknown
+  unknown: Bool,  // only those that are unknown or stranded
 }
 
 data Show {
@@ -198,6 +199,7 @@ fn main() -> u8 {
       cli.Error(usage) => cli.report(usage)
       settings.Invalid(setting) => problem.report(2, "{setting}")
       Problem(refusal) => problem.report(refusal.exit_code, refusal.message)
+      Stranded(attempt) => problem.report(Problem.unknown.exit_code, attempt.message())
       Damaged(file) => problem.report(problem.broken_exit_code, "{file}")
       io.Error(failure) => if failure.reason is :closed {
         141  // The reader has gone, as after `| head`.

@@ -459,7 +459,7 @@ fn leave_survivor() {
   write_file("/proc/77/stat", "77 (sh) S")
 }
 
-test "an attempt is running for as long as one of its processes is, even without the lock" {
+test "an attempt is stranded for as long as one of its processes is, even without the lock" {
   with_once(() => {
     for key in ["b", "a"] { interrupt(key) }
     leave_survivor()
@@ -467,16 +467,34 @@ test "an attempt is running for as long as one of its processes is, even without
       expect run_command(line) == refusal(121, Problem.still_running.message)
     }
 
-    expect listed() == ["b | unknown | 1 | send", "a | running | 1 | send"]
-    expect listed("--unknown") == ["b | unknown | 1 | send"]
+    expect listed(each("", "--unknown")) == ["b | unknown | 1 | send", "a | stranded | 1 | send"]
     expect run_command("show a").stdout.contains("\nprocess  77\n")
 
     retry = start_command("run -n --check absent a send")
     wait(5s)
     expect retry.exit_code() is none
     remove_file("/proc/77/stat")
-    expect retry.wait_for_exit(1s) == 122 and Exec.calls.size == 2
-    expect run_command("run --check absent a send") == sent
+    expect Exec.calls.size == 2
+    expect retry.wait_for_exit(2s) == 3 and retry.stdout() == sent.stdout and times_sent() == 3
+  })
+}
+
+test "a duplicate's 10 seconds count from when it finds the attempt stranded" {
+  ends_in_time = each(false, true)
+  with_once(() => {
+    runner = start_command("run -n a send")
+    wait(200ms)
+    runner.signal(:stop)
+    leave_survivor()
+    follower = start_command("run -n --check absent a send")
+    wait(1m)
+    runner.signal(:kill)
+    wait(9900ms)
+    expect follower.exit_code() is none
+    if ends_in_time { remove_file("/proc/77/stat") }
+    expect follower.wait_for_exit(200ms) == 122 and follower.stdout() == "sending\n"
+    expect follower.stderr().contains(if ends_in_time { "interrupted" } else { "stranded" })
+    expect Exec.calls.size == 1
   })
 }
 

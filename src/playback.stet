@@ -5,6 +5,7 @@ import net
 import system { Stdout }
 import tasks
 import ./history { Attempt, Completion, Event, History, Seal }
+import ./problem { Stranded }
 import ./recording { Player, stream_in }
 import ./sealing
 import ./store { Slot }
@@ -13,6 +14,9 @@ import ./survivors
 // A follower looks again soon after the command has written, and less often while it's quiet.
 const shortest_pause = 1ms
 const longest_pause = 50ms
+
+// How long a duplicate waits for a stranded attempt's processes to end.
+const patience = 10s
 
 fn next_pause(pause: Duration, had_output: Bool) -> Duration {
   if had_output { shortest_pause } else { min(pause * 2, longest_pause) }
@@ -97,26 +101,47 @@ fn stderr_failure() -> io.Error {
 }
 
 // Prints the output as it arrives, until the attempt that `started` ends with is over. Returns its
-// outcome, or none if that's unknown. The last of the output may still be unprinted.
+// outcome, or none if that's unknown, and fails if it stays stranded. The last of the output may
+// still be unprinted.
 pub fn Playback.follow(edit self, slot: Slot, started: History, attempt: Attempt) -> Event? {
   claim if succeeds { @has_kept_up(old self) }
   claim if succeeds {
     last Slot.read returned later and result == later.entries.get(started.entries.size)?.event
   }
 
-  var pause = shortest_pause, survivor: Int? = none
-  loop {
-    invariant @has_kept_up(old self)
+  // It only prints an attempt that it has just seen its runner hold.
+  claim before Playback.catch_up(_) { last Slot.is_held(_, attempt.id) returned true }
 
-    is_locked = slot.is_locked(attempt.id)
-    if slot.has_moved_on(started) { break }
-    if not is_locked { survivor = survivors.find(attempt.id, survivor) else break }
+  var pause = shortest_pause
+  while slot.is_held(attempt.id) and not slot.has_moved_on(started) {
+    invariant @has_kept_up(old self)
 
     pause = next_pause(pause, @catch_up())
     if tasks.sleep(pause) is not :woke { fail io.error(slot.output_path(attempt.id), :canceled) }
   }
 
+  wait_while_stranded(slot, started, attempt)
   slot.read().entries.get(started.entries.size)?.event
+}
+
+// Waits for an attempt to have an outcome or no processes, once its runner is done with it.
+fn wait_while_stranded(slot: Slot, started: History, attempt: Attempt) {
+  deadline = Clock.monotonic() + patience
+  var pause = shortest_pause, survivor: Int? = none
+  loop {
+    is_locked = slot.is_locked(attempt.id)
+    if slot.has_moved_on(started) { return }
+    if not is_locked { survivor = survivors.find(attempt.id, survivor) else return }
+
+    time_left = deadline - Clock.monotonic()
+    if time_left <= 0s {
+      // The lock shows that it's stranded, even to a caller who can't read /proc.
+      fail Stranded { pid: survivors.find(attempt.id, survivor) catch _ { none } }
+    }
+
+    pause = min(next_pause(pause, false), time_left)
+    if tasks.sleep(pause) is not :woke { fail io.error(slot.lock_path(attempt.id), :canceled) }
+  }
 }
 
 // Prints all that `record` records, as it arrives. A failure to print doesn't interrupt `record`.

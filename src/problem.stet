@@ -22,6 +22,14 @@ pub table Problem     | exit_code: u8 | message: Str {
   unsettled           | 121           | "refused: the request has no outcome, so settle it first"
 }
 
+// A duplicate has waited long enough for an attempt's processes. `pid` is one, if any can be seen.
+pub data Stranded { pid: Int? }
+
+pub fn Stranded.message(self) -> Text {
+  process = if @pid is some(pid) { "process {pid}" } else { "one of its processes" }
+  "the attempt is stranded: its runner has gone, but {process} is still running"
+}
+
 // Prints the message on standard error, and returns the code.
 pub fn report(exit_code: u8, message: Str) -> u8 {
   claim result == exit_code

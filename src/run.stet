@@ -22,7 +22,7 @@ pub fn answer(slot: Slot, request: Request, given: Input, check: Text?) -> u8 {
     }
   }
 
-  // A check only runs when the key was last seen to be unknown, and not running.
+  // A check only runs when the key was last seen to be unknown, and not running or stranded.
   claim before settle.by_check(_, checked, _) {
     last Slot.look returned seen and seen.state is :unknown and identical(seen.history, checked)
   }

@@ -91,7 +91,7 @@ pub fn unknown_request(slot: Slot) -> History {
   match view.state {
     :unknown => view.history
     :unused => fail Problem.no_such_key
-    :running => fail Problem.still_running
+    :running | :stranded => fail Problem.still_running
     :completed | :happened | :no_effect => fail Problem.not_unknown
     :retired => fail Problem.retired
   }

@@ -4,7 +4,8 @@
 //                        processes that saw the same history, just one can add to it.
 //   1.saved, ...         Empty. Each says that its entry was saved, so that a lost one is missed.
 //   ID.output            An attempt's recorded output.
-//   ID.lock              Locked for as long as that attempt's runner or command is alive.
+//   ID.lock              Locked for as long as that attempt's runner or command is alive. The
+//                        runner alone also locks its first byte, which is a separate kind of lock.
 //
 // Whoever uses a folder holds a shared lock on it, and whoever retires it holds an exclusive one.
 import codec
@@ -169,15 +170,16 @@ pub fn Slot.append(self, known: History, event: Event) -> History? {
   longer
 }
 
-// What's true of a key at one moment. Both `running` and `unknown` end with a start.
-pub type State = unused | running | unknown | completed | happened | no_effect | retired
+// What's true of a key at one moment. An attempt with no outcome is `running` while its runner
+// holds it, then `stranded` while any of its processes is left, and then `unknown`.
+pub type State = unused | running | stranded | unknown | completed | happened | no_effect | retired
 
 pub data View { state: State, history: History }
 
 spec fn View.is_consistent(self) -> Bool {
   match @state {
     :unused => @history.latest() is none
-    :running | :unknown => @history.latest() is some(:started(_))
+    :running | :stranded | :unknown => @history.latest() is some(:started(_))
     :completed => @history.latest() is some(:completed(_))
     :happened => @history.latest() is some(:happened(_, _))
     :no_effect => @history.latest() is some(:no_effect(_))
@@ -199,9 +201,15 @@ pub fn Slot.look(self) -> View {
       and last survivors.find(attempt.id, _) returned none
   }
 
+  // It's only called running on its runner's account.
+  claim if succeeds and result.state is :running {
+    result.history.latest() is some(:started(attempt))
+      and last Slot.is_held(_, attempt.id) returned true
+  }
+
   view = @look_by_lock()
   if view.unknown_attempt() is some(attempt) and survivors.find(attempt.id) is not none {
-    return View { ..view, state: :running }
+    return View { ..view, state: :stranded }
   }
 
   view
@@ -222,17 +230,36 @@ pub fn Slot.look_by_lock(self) -> View {
     known = @read()
     state: State = match known.latest() {
       none => :unused
-      some(:started(attempt)) => if @is_locked(attempt.id) { :running } else { :unknown }
+      some(:started(attempt)) => if @is_held(attempt.id) {
+        :running
+      } else if @is_locked(attempt.id) {
+        :stranded
+      } else {
+        :unknown
+      }
       some(:completed(_)) => :completed
       some(:happened(_, _)) => :happened
       some(:no_effect(_)) => :no_effect
       some(:retired) => :retired
     }
 
-    // The runner may have finished between the read and the test of its lock.
-    if state is :unknown and @has_moved_on(known) { continue }
+    // The runner may have finished between the read and the test of its locks.
+    if state is :stranded | :unknown and @has_moved_on(known) { continue }
     return View { state, history: known }
   }
+}
+
+// Whether an attempt's runner still holds it, and so may yet save its outcome.
+pub fn Slot.is_held(self, attempt_id: Str) -> Bool {
+  lock_first_byte(io.open(@lock_path(attempt_id)), :shared) catch io.Error { reason: :busy, .. } {
+    return true
+  }
+
+  false
+}
+
+fn lock_first_byte(file: io.File, mode: system.Lock) {
+  if Disk.lock(file.handle, 0, 1, mode) is :failed(reason) { fail file.error(reason) }
 }
 
 // Whether an attempt's runner or command still holds its lock. The kernel releases that however
@@ -252,10 +279,11 @@ pub fn Slot.is_locked(self, attempt_id: Str) -> Bool {
   false
 }
 
-// The open files of an attempt that this process means to run.
-pub type AttemptFiles { pub id: Text, pub output: io.File, pub lock: io.File }
+// The open files of an attempt that this process means to run. The command inherits `lock`, but
+// not `hold`, which is the same file opened again.
+pub type AttemptFiles { pub id: Text, pub output: io.File, pub lock: io.File, hold: io.File }
 
-// Call this before appending the start, so that nobody sees a live attempt without its lock.
+// Call this before appending the start, so that nobody sees a live attempt without its locks.
 pub fn Slot.prepare_attempt(self) -> AttemptFiles {
   claim if succeeds {
     any io.File.lock(locked, _, is_shared) returned _ {
@@ -267,8 +295,10 @@ pub fn Slot.prepare_attempt(self) -> AttemptFiles {
   output = io.create_new(@output_path(id), replacing: none)
   lock = io.create_new(@lock_path(id), replacing: none)
   lock.lock()
+  hold = io.open_to_write(@lock_path(id), create: false)
+  lock_first_byte(hold, :exclusive)
   io.sync(@path)
-  AttemptFiles { id, output, lock }
+  AttemptFiles { id, output, lock, hold }
 }
 
 // Removes the files of an attempt whose start wasn't appended.

@@ -30,6 +30,14 @@ test "an attempt is running while its lock is held, and unknown after that" {
   expect slot.look().state == :no_effect
 }
 
+test "an attempt is stranded once only its command has the lock" {
+  slot = open_or_create("keys", "k")
+  files = slot.prepare_attempt()
+  expect slot.append(slot.read(), start_of(files.id)) is not none
+  _ = take files.hold
+  expect slot.look().state == :stranded and slot.is_locked(files.id)
+}
+
 test "a missing, unreadable or impossible entry is damage, and not an unused key" {
   slot = open_or_create("keys", "k")
   expect slot.append(slot.read(), start_of("a")) is not none

@@ -86,3 +86,12 @@ unset ONCE_DIR XDG_STATE_HOME
 for folder in option state/once home/.local/state/once; do
   expect_exit 0 --dir "$folder" show place
 done
+
+# A relative $ONCE_DIR would name other records in each working folder, but --dir may be relative.
+mkdir a && cd a
+export ONCE_DIR=keys
+expect_exit 2 run -n r echo sent
+grep -q ONCE_DIR err || fail "the variable isn't named: $(cat err)"
+[ ! -e keys ] && [ ! -s out ] || fail "something was made or run"
+expect_exit 0 --dir keys run -n r echo sent
+expect_file out sent

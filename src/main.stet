@@ -97,6 +97,9 @@ data Retire {
 type Age = Duration where it >= 0s, "can't be negative"
 
 fn records_folder(dir: cli.File?) -> Path {
+  // Only --dir can make the records depend on the working folder.
+  claim if succeeds and dir is none { result.display().starts_with("/") }
+
   dir?.path()
     else settings.path("ONCE_DIR")
     else settings.path("XDG_STATE_HOME/once")

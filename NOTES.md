@@ -17,8 +17,6 @@
   is replayed. Refusing them would fail each of those keys with 125.
 - **Should attempts go on being numbered after `retire --forget`?** Here they begin again at 1, so a
   `settle` that's repeated late can apply to the key's next use. Numbering on means keeping a record.
-- **Should the records' folder have to be named?** Here it has a default, and may be relative. So a
-  retry with other variables, as under cron, or in another folder, may use other records and run again.
 
 ## Rules that must always hold
 1. My command runs at most once for a key, however many callers send it and whatever crashes.

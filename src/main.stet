@@ -101,10 +101,19 @@ fn records_folder(dir: cli.File?) -> Path {
   claim if succeeds and dir is none { result.display().starts_with("/") }
 
   dir?.path()
-    else settings.path("ONCE_DIR")
-    else settings.path("XDG_STATE_HOME/once")
-    else settings.path("HOME/.local/state/once")
+    else absolute("ONCE_DIR", settings.path("ONCE_DIR"))
+    else absolute("XDG_STATE_HOME", settings.path("XDG_STATE_HOME/once"))
+    else absolute("HOME", settings.path("HOME/.local/state/once"))
     else fail cli.invalid("once", "--dir is needed, since neither ONCE_DIR nor HOME is set")
+}
+
+// Refuses a relative folder, since a retry from elsewhere would find no records, and run again.
+fn absolute(variable: Literal, take folder: Path?) -> Path? {
+  if folder is some(path) and not path.display().starts_with("/") {
+    fail settings.invalid(variable, "it has to be an absolute path")
+  }
+
+  folder
 }
 
 // Returns the program and its arguments. A misplaced option is refused here, before the key is tied

@@ -11,7 +11,7 @@ with scenarios
 const sent = CommandResult { exit_code: 3, stdout: "sending\nreceipt 7\n", stderr: "low stock\n" }
 
 fn with_once(scene: fn()) {
-  scenarios.run(main, autostart: false, settings: ["ONCE_DIR=keys"], () => {
+  scenarios.run(main, autostart: false, settings: ["ONCE_DIR=/keys"], () => {
     write_file("/proc/self/stat", "1 (once) R")
     Exec.register("send", Script {
       steps: [:stdout("sending\n"), :stderr("low stock\n"), :sleep(1s), :stdout("receipt 7\n")],
@@ -211,7 +211,7 @@ test "list tells apart keys that differ in a character that can't be printed" {
 test "a damaged request is reported, hides no other and isn't run again" {
   with_once(() => {
     for key in ["a", "b"] { interrupt(key) }
-    path = "keys/{store.name_of("b")}/1.json"
+    path = "/keys/{store.name_of("b")}/1.json"
     write_file(path, "")
     expect run_command("list").exit_code == 125 and listed() == ["a | unknown | 1 | send"]
     damaged = run_command("run --check absent b send")
@@ -510,7 +510,7 @@ test "an attempt isn't settled where /proc is only an empty folder" {
   })
 }
 
-fn entry_path(key: Str, number: Int) -> Text { "keys/{store.name_of(key)}/{number}.json" }
+fn entry_path(key: Str, number: Int) -> Text { "/keys/{store.name_of(key)}/{number}.json" }
 
 fn damage_at(path: Str) -> CommandResult { refusal(125, "\"{path}\" is damaged") }
 

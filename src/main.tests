@@ -593,6 +593,28 @@ test "whatever fails, losing the start of a command that ran doesn't run it agai
   })
 }
 
+fn set_aside_refusal(key: Str) -> CommandResult {
+  refusal(121, "refused: the key was set aside as damaged, in \"/keys/{store.name_of(key)}\"")
+}
+
+// What `retire --damaged` gives when it sets these keys aside.
+fn setting_aside(keys: [Str]) -> CommandResult {
+  CommandResult { stdout: keys.map(key => "{store.name_of(key)}\n").sorted().join("") }
+}
+
+test "housekeeping works again once a damaged key is set aside, and that key stays refused" {
+  with_once(() => {
+    for key in ["a", "b"] { _ = run_command("run {key} send") }
+    write_file(entry_path("a", 2), "junk")
+    expect run_command("retire --damaged") == setting_aside(["a"])
+    expect run_command("list").exit_code == 0 and listed() == ["b | completed | 1 | send"]
+    expect run_command("retire --forget a") == set_aside_refusal("a")
+    expect run_command("retire --damaged") == done
+    expect run_command("retire --forget --older-than 0s") == CommandResult { stdout: "b\n" }
+    expect run_command("run a send") == set_aside_refusal("a") and times_sent() == 2
+  })
+}
+
 // A stale settlement names the attempt before the latest.
 type Step =
   | call

@@ -2,7 +2,7 @@
 import exec { Script }
 import tasks
 import server/scenarios {
-  CommandResult, count_files_containing, move_clock, power_loss, read_file, remove_file,
+  CommandResult, count_files_containing, main_host, move_clock, power_loss, read_file, remove_file,
   set_disk_fault, run_command, start_command, wait, write_file,
 }
 
@@ -713,5 +713,111 @@ test "any series of calls, kills, settlements and retirements agrees with a mode
   with_once(() => {
     var model = Model {}
     for step in steps { model.step(step) }
+  })
+}
+
+// The files in a key's folder.
+fn files_of(key: Str) -> Map<Text, List<u8>> {
+  folder = "/keys/{store.name_of(key)}/"
+  main_host().edit_disk(disk => {
+    var files = copy disk.files
+    files.retain((path, _) => path.starts_with(folder))
+    files
+  })
+}
+
+// Removes or overwrites each of a key's files whose name has this ending.
+data Accident { ending: FileEnding, removes: Bool }
+
+table FileEnding | suffix: Str {
+  first_entry    | "/1.json"
+  second_entry   | "/2.json"
+  third_entry    | "/3.json"
+  entries        | ".json"
+  stubs          | ".saved"
+  locks          | ".lock"
+  recordings     | ".output"
+}
+
+// Returns whether that leaves the key damaged, as README.md defines it.
+fn Accident.befall(self, key: Str, phase: Phase) -> Bool {
+  paths = files_of(key).keys().filter(path => path.ends_with(@ending.suffix))
+  for path in paths {
+    if @removes { remove_file(path) } else { write_file(path, "junk") }
+  }
+
+  match @ending {
+    :first_entry | :second_entry | :third_entry | :entries => not paths.is_empty()
+    :locks => @removes and phase is :stranded | :unknown
+    :stubs | :recordings => false
+  }
+}
+
+const lines_naming_a: List<Text> = [
+  "run --check absent a send",
+  "run a send other words",
+  "show a",
+  "show --output a",
+  "check a absent",
+  "settle a no-effect",
+  "settle a happened",
+  "retire a",
+  "retire --forget a",
+]
+
+fn expect_housekeeping_recovers(steps: [Step], accident: Accident) {
+  with_once(() => {
+    var model = Model {}
+    for step in steps { model.step(step) }
+    is_damaged = accident.befall("a", model.phase)
+    files = files_of("a")
+    if model.phase is :stranded {
+      expect run_command("retire --damaged") == done
+      remove_file("/proc/77/stat")
+    }
+
+    expect run_command("retire --damaged") == if is_damaged { setting_aside(["a"]) } else { done }
+    expect files_of("a") == files
+    power_loss()
+    expect run_command("list").exit_code == 0
+    expect listed().is_empty() == (is_damaged or model.phase is :unused)
+    expect run_command("retire --forget --older-than 0s").exit_code == 0
+    if is_damaged {
+      call_count = Exec.calls.size
+      for line in lines_naming_a { expect run_command(line) == set_aside_refusal("a") }
+      expect files_of("a") == files and Exec.calls.size == call_count
+    }
+  })
+}
+
+test "after any history and accident, housekeeping recovers, and only damage is set aside" (
+  steps: Steps,
+  accident: Accident,
+) {
+  set_time_limit(120s)
+  expect_housekeeping_recovers(steps, accident)
+}
+
+test "an attempt with no outcome is set aside after any damage, but not while it's stranded" {
+  accident = Accident { ending: each(FileEnding.all), removes: each(false, true) }
+  expect_housekeeping_recovers([:call_and_kill(each(false, true))], accident)
+}
+
+test "whatever fails, a key that's set aside never runs again, and a sound one isn't set aside" {
+  set_time_limit(120s)
+  with_once(() => {
+    _ = run_command("run a send")
+    interrupt("b")
+    write_file(entry_path("a", 2), "junk")
+    files = files_of("a")
+    first = simulate(() => run_command("retire --damaged"))
+    before = run_command("run --check absent a send")
+    expect before == set_aside_refusal("a")
+      or first.stdout.is_empty() and before == damage_at(entry_path("a", 2))
+    power_loss()
+    expect run_command("run --check absent a send") == before
+    expect run_command("retire --damaged").exit_code == 0
+    expect run_command("run --check absent a send") == set_aside_refusal("a")
+    expect listed() == ["b | unknown | 1 | send"] and files_of("a") == files and times_sent() == 2
   })
 }

@@ -26,6 +26,8 @@
 5. Every duplicate of a completed request gets exactly the original output bytes and exit status.
 6. Retiring never discards a request that is running or unknown.
 7. Nobody settles, repeats or retires a stranded attempt.
+8. A key that's set aside never runs again, whatever crashes.
+9. A sound key is never set aside.
 
 ## Other rules
 - The command gets no descriptors of its caller's, since what came through one, as from `<(...)`,
@@ -52,4 +54,7 @@
 - A key can have at most 131,062 bytes, since Linux has to pass it in `ONCE_KEY`.
 - The first release's entries are still read, but they have no checksum or stub, so a change to one or
   the loss of the last isn't noticed. That release can't read newer entries.
+- `retire --damaged` counts a damaged key as in use while one of its attempts has a process left,
+  unless the last entry is an outcome with its stub. So a stranded attempt isn't set aside.
+- A key whose history is sound isn't set aside for a damaged recording. `retire KEY` works on it.
 - A damaged record or recording fails with 125. It's never a reason to run the command again.

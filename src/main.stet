@@ -12,7 +12,7 @@ import ./problem { Problem, Stranded }
 import ./retire
 import ./run
 import ./settle
-import ./store { Damaged }
+import ./store { Damaged, SetAside }
 
 // The command is only executed by the process that has just created its start entry, and for the
 // request that the entry names.
@@ -40,6 +40,7 @@ claim never uses io.remove except [store.Slot.abandon_attempt, retire.by_key, re
 claim never uses io.rename except [store.Slot.forget]
 claim never uses io.remove_tree except [store.Slot.forget]
 claim never uses store.Slot.forget except [retire.by_key, retire.by_age]
+claim never uses store.Slot.set_aside except [retire.set_aside_damaged]
 
 // Runs a command at most once for each request key.
 data Once {
@@ -92,6 +93,7 @@ type Finding = happened | no_effect
 data Retire {
   older_than: Age?,  // in place of one key, all that finished at least this long ago, such as 720h
   forget: Bool,      // free the key too, so that a late retry would run the command again
+  damaged: Bool,     // in place of those, set aside every damaged key, and refuse it from now on
 }
 
 type Age = Duration where it >= 0s, "can't be negative"
@@ -145,6 +147,8 @@ fn run_request(root: Path, key: Str, words: List<Text>, options: Run) -> u8 {
       }
   }
 
+  claim before run.answer(_, _, _, _) { store.is_not_set_aside(root, store.name_of(key)) }
+
   io.make_folders(root)
   given = if options.no_input { input.empty() } else { input.from_stdin(root) }
   request = Request { key, command: words, input_digest: given.digest }
@@ -190,12 +194,20 @@ fn dispatch() -> u8 {
     }
     :check(key, line) => check_request(open_key(root, key), line)
     :settle(key, options) => settle_request(open_key(root, key), options)
+    :retire(key, options) if options.damaged => {
+      if key is not none or options.older_than is not none or options.forget {
+        fail cli.invalid("once", "--damaged can't go with a key, --older-than or --forget")
+      }
+
+      if not retire.set_aside_damaged(root) { return problem.broken_exit_code }
+    }
     :retire(key, options) => match (key, options.older_than) {
       (some(named), none) => retire.by_key(root, named, options.forget)
       (none, some(age)) => if not retire.by_age(root, age, options.forget) {
         return problem.broken_exit_code
       }
-      else => fail cli.invalid("once", "retire needs either a key or --older-than")
+      else =>
+        fail cli.invalid("once", "retire needs either a key or --older-than, or else --damaged")
     }
   }
 
@@ -212,6 +224,7 @@ fn main() -> u8 {
       settings.Invalid(setting) => problem.report(2, "{setting}")
       Problem(refusal) => problem.report(refusal.exit_code, refusal.message)
       Stranded(attempt) => problem.report(Problem.unknown.exit_code, attempt.message())
+      SetAside(key) => problem.report(Problem.retired.exit_code, "refused: {key}")
       Damaged(file) => problem.report(problem.broken_exit_code, "{file}")
       io.Error(failure) => if failure.reason is :closed {
         141  // The reader has gone, as after `| head`.

@@ -769,6 +769,9 @@ fn expect_housekeeping_recovers(steps: [Step], accident: Accident) {
   with_once(() => {
     var model = Model {}
     for step in steps { model.step(step) }
+
+    // What was never synced goes now, so that the files can be compared after another.
+    power_loss()
     is_damaged = accident.befall("a", model.phase)
     files = files_of("a")
     if model.phase is :stranded {
@@ -808,6 +811,7 @@ test "whatever fails, a key that's set aside never runs again, and a sound one i
   with_once(() => {
     _ = run_command("run a send")
     interrupt("b")
+    power_loss()  // As above.
     write_file(entry_path("a", 2), "junk")
     files = files_of("a")
     first = simulate(() => run_command("retire --damaged"))
@@ -819,5 +823,85 @@ test "whatever fails, a key that's set aside never runs again, and a sound one i
     expect run_command("retire --damaged").exit_code == 0
     expect run_command("run --check absent a send") == set_aside_refusal("a")
     expect listed() == ["b | unknown | 1 | send"] and files_of("a") == files and times_sent() == 2
+  })
+}
+
+test "--damaged goes with no key, age or --forget" {
+  with_once(() => {
+    expect run_command("retire --damaged") == done
+    interrupt("a")
+    write_file(entry_path("a", 1), "junk")
+    expect run_command("retire --damaged {each("a", "--older-than 0s", "--forget")}").exit_code == 2
+    expect run_command("show a") == damage_at(entry_path("a", 1))
+  })
+}
+
+test "a key that's in use or can't be read is left, and the others are set aside in order" {
+  with_once(() => {
+    for key in ["a", "b", "c", "denied"] { _ = run_command("run {key} send") }
+    runner = start_command("run -n busy send")
+    wait(100ms)
+    runner.signal(:stop)
+    for key in ["a", "b", "c", "busy"] { write_file(entry_path(key, 1), "junk") }
+    main_host().edit_disk(disk => disk.denied.push(entry_path("denied", 2)))
+    result = run_command("retire --damaged")
+    expect result.exit_code == 125 and result.stdout == setting_aside(["a", "b", "c"]).stdout
+
+    main_host().edit_disk(disk => disk.denied.clear())
+    expect run_command("run denied send") == sent
+    expect run_command("show busy") == damage_at(entry_path("busy", 1))
+  })
+}
+
+test "a daemon only keeps a damaged key in use if its attempt had no outcome" {
+  with_once(() => {
+    _ = run_command("run a send")
+    leave_survivor()
+    write_file(entry_path("a", 2), "junk")
+    expect run_command("retire --damaged") == setting_aside(["a"])
+
+    for key in ["b", "c"] {
+      interrupt(key)
+      leave_survivor()
+      if key == "b" {
+        write_file(entry_path(key, 2), "junk")
+      } else {
+        for ending in [FileEnding.locks, :recordings] {
+          _ = Accident { ending, removes: true }.befall(key, :stranded)
+        }
+      }
+
+      expect run_command("retire --damaged") == done
+      remove_file("/proc/77/stat")
+      expect run_command("retire --damaged") == setting_aside([key])
+    }
+  })
+}
+
+test "a key that's set aside stays refused when its files are mended or removed" {
+  with_once(() => {
+    interrupt("a")
+    start = read_file(entry_path("a", 1)) else panic("the start was saved")
+    write_file(entry_path("a", 1), "junk")
+    expect run_command("retire --damaged") == setting_aside(["a"])
+    write_file(entry_path("a", 1), start)
+    expect run_command("run --check absent a send") == set_aside_refusal("a")
+    for path in files_of("a").keys() { remove_file(path) }
+    for line in lines_naming_a { expect run_command(line) == set_aside_refusal("a") }
+    expect times_sent() == 1
+  })
+}
+
+test "among operators and callers at once, a damaged key is set aside once, and no other is" {
+  set_time_limit(120s)
+  with_once(() => {
+    _ = run_command("run a send")
+    write_file(entry_path("a", 2), "junk")
+    lines = ["retire --damaged", "retire --damaged", "run a send", "run b send"]
+    results = simulate(only: [], () => tasks.map(lines, line => run_command(line)))
+    expect results[0].exit_code == 0 and results[1].exit_code == 0
+    expect results[0].stdout + results[1].stdout == setting_aside(["a"]).stdout
+    expect [set_aside_refusal("a"), damage_at(entry_path("a", 2))].has(results[2])
+    expect results[3] == sent and listed() == ["b | completed | 1 | send"] and times_sent() == 2
   })
 }

@@ -1,5 +1,5 @@
 // Retires keys whose outcome is known. A retired key loses its recorded output and refuses every
-// later call, unless it's also forgotten.
+// later call, unless it's also forgotten. A damaged key can't be retired, so it's set aside.
 import io
 import ./history { History }
 import ./inspect
@@ -72,4 +72,31 @@ fn retire(root: Path, slot: Slot, known: History, forgets: Bool) {
 
   request = known.request() else panic("a history begins with a start")
   if forgets or not was_retired { io.write_stdout("{inspect.key_text(request.key)}\n") }
+}
+
+// Sets aside each damaged key that isn't in use, and prints its folder's name. Returns false if
+// some couldn't be read or changed.
+pub fn set_aside_damaged(root: Path) -> Bool {
+  // A key is only set aside if it was found damaged, and not stranded, with everyone else kept out.
+  claim before Slot.set_aside(target, _) {
+    (any store.open_alone returned some(alone) { identical(alone, target) })
+      and last Slot.is_damaged(examined) returned true
+      and identical(examined, target)
+      and last Slot.may_be_stranded(searched) returned false
+      and identical(searched, target)
+  }
+
+  store.each_name(root, name => {
+    // Looking first spares the sound keys from being locked, or waited for.
+    if not looks_damaged(root, name) { return }
+    slot = (store.open_alone(root, name) catch InUse(_) { none }) else return
+    if not slot.is_damaged() or slot.may_be_stranded() { return }
+    slot.set_aside(root)
+    io.write_stdout("{name}\n")
+  })
+}
+
+fn looks_damaged(root: Path, name: Str) -> Bool {
+  slot = store.open(root, name, wait: store.glance) catch io.Error { reason: :busy, .. } { none }
+  slot is some(found) and found.is_damaged()
 }

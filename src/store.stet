@@ -8,6 +8,7 @@
 //                        runner alone also locks its first byte, which is a separate kind of lock.
 //
 // Whoever uses a folder holds a shared lock on it, and whoever retires it holds an exclusive one.
+// An empty NAME.set-aside beside a folder keeps everyone out for good, even if the folder goes.
 import codec
 import io
 import sha256
@@ -17,7 +18,7 @@ import ./history { Attempt, Entry, Event, History }
 import ./survivors
 
 // Long enough for a listing or a short replay to let go of a folder.
-const glance = 1s
+pub const glance = 1s
 
 // A file isn't as this program left it. Nothing is run or replayed on its word.
 pub data Damaged { path: Text }
@@ -26,18 +27,45 @@ pub Damaged is Shown {
   fn text(self) -> LogLine { "{@path} is damaged" }
 }
 
+// The key was damaged, and an operator has put it out of use.
+pub data SetAside { folder: Text }
+
+pub SetAside is Shown {
+  fn text(self) -> LogLine { "the key was set aside as damaged, in {@folder}" }
+}
+
 // A key's folder, which stays in place until this is dropped.
 pub type Slot { pub readonly name: Text, path: Path, lock: io.Lock }
 
 pub fn name_of(key: Str) -> Text { codec.hex(sha256.sha256(system.raw_name_bytes(key))) }
 
+fn aside_marker_path(root: Path, name: Str) -> Path { "{root}/{name}.set-aside" }
+
+// Returns the path of a key's folder, unless the key is set aside.
+fn usable_folder(root: Path, name: Str) -> Path {
+  path: Path = "{root}/{name}"
+  if io.exists(aside_marker_path(root, name)) {
+    io.sync(root)  // Its writer may have been killed before it did.
+    fail SetAside { folder: "{path.display()}" }
+  }
+
+  path
+}
+
+// The latest look for a key's marker was for this key's, and found none.
+pub spec fn is_not_set_aside(root: Path, name: Str) -> Bool {
+  last io.exists(path) returned false and path == aside_marker_path(root, name)
+}
+
 // Opens a key's folder, and makes it if the key is new.
 pub fn open_or_create(root: Path, key: Str) -> Slot {
-  claim if succeeds { result.name == name_of(key) }
+  claim if succeeds {
+    result.name == name_of(key) and is_not_set_aside(root, result.name)
+  }
 
   name = name_of(key)
   loop {
-    io.make_folders("{root}/{name}", durable: false)
+    io.make_folders(usable_folder(root, name), durable: false)
     slot = open(root, name) else continue
 
     // Only now is it certain which folder has the name that has to last.
@@ -47,10 +75,12 @@ pub fn open_or_create(root: Path, key: Str) -> Slot {
 }
 
 // Opens the folder with this name, or returns none if there isn't one.
-pub fn open(root: Path, name: Str) -> Slot? {
-  path: Path = "{root}/{name}"
+pub fn open(root: Path, name: Str, wait: Duration = forever) -> Slot? {
+  claim if succeeds and result is not none { is_not_set_aside(root, name) }
+
+  path = usable_folder(root, name)
   folder = io.Folder.open_to_read(path) catch io.Error { reason: :missing, .. } { return none }
-  slot_if_in_place(name, path, folder, folder.lock(shared: true))
+  slot_if_in_place(root, name, folder, folder.lock(wait, shared: true))
 }
 
 pub data InUse {}
@@ -63,22 +93,27 @@ pub fn open_alone(root: Path, name: Str) -> Slot? {
     }
   }
 
-  path: Path = "{root}/{name}"
+  claim if succeeds and result is not none { is_not_set_aside(root, name) }
+
+  path = usable_folder(root, name)
   folder = io.Folder.open_to_edit(path) catch io.Error { reason: :missing, .. } { return none }
   lock = folder.lock(wait: glance) catch io.Error { reason: :busy, .. } { fail InUse {} }
-  slot_if_in_place(name, path, folder, lock)
+  slot_if_in_place(root, name, folder, lock)
 }
 
-// The key may have been forgotten during the wait for its lock, which then guards nothing.
-fn slot_if_in_place(name: Str, path: Path, folder: io.Folder, take lock: io.Lock) -> Slot? {
+// During the wait for its lock, the key may have been set aside. Or it may have been forgotten, and
+// then the lock guards nothing.
+fn slot_if_in_place(root: Path, name: Str, folder: io.Folder, take lock: io.Lock) -> Slot? {
+  path = usable_folder(root, name)
   locked = try folder.stat()
   named = try io.stat(path)
   if named.is_same_file(locked) { Slot { name, path, lock } } else { none }
 }
 
 // Visits the name of each key's folder. One that fails is reported, and doesn't hide the others.
-// Returns whether all succeeded. It stops if the reader of the output has gone.
-pub fn each_name(root: Path, visit: fn(Str) fails io.Error | Damaged) -> Bool {
+// One that's set aside is passed over. Returns whether the rest all succeeded. It stops if the
+// reader of the output has gone.
+pub fn each_name(root: Path, visit: fn(Str) fails io.Error | Damaged | SetAside) -> Bool {
   names = io.list_names(root) catch io.Error { reason: :missing, .. } { return true }
 
   // A process that was killed while forgetting a key may not have synced its absence.
@@ -88,6 +123,7 @@ pub fn each_name(root: Path, visit: fn(Str) fails io.Error | Damaged) -> Bool {
   for name in names {
     if codec.from_hex(name)?.size != 32 { continue }
     visit(name) catch e {
+      if e is SetAside(_) { continue }
       if e is io.Error(failure) and failure.reason is :closed { fail failure }
       Log.line("once: {e}")
       is_whole = false
@@ -328,4 +364,50 @@ pub fn Slot.forget(self, root: Path, known: History) {
   io.remove_tree(aside, durable: false)
   io.rename(@path, aside)
   io.remove_tree(aside, durable: false)
+}
+
+// Whether its history is damaged, or its attempt has no outcome and has lost its lock file. A read
+// that fails for any other reason fails this too.
+pub fn Slot.is_damaged(self) -> Bool {
+  claim if succeeds and result {
+    Slot.read failed Damaged { .. }
+      or Slot.is_locked failed io.Error { reason: :missing, .. }
+        and last Slot.read returned known
+        and known.latest() is some(:started(_))
+  }
+
+  known = @read() catch Damaged(_) { return true }
+  if known.latest() is some(:started(attempt)) {
+    _ = @is_locked(attempt.id) catch io.Error { reason: :missing, .. } { return true }
+  }
+
+  false
+}
+
+// Whether a damaged key has a process left, from an attempt that isn't known to have an outcome.
+// The history may be unreadable, so this goes by the files' names too.
+pub fn Slot.may_be_stranded(self) -> Bool {
+  names = io.list_names(@path)
+
+  // Every second entry is an outcome, and only this program leaves a stub.
+  latest = names.filter_map(name => entry_number(name)).max() else 0
+  if latest % 2 == 0 and names.has("{latest}.saved") { return false }
+
+  lock_ids = names.filter_map(name => name.strip_suffix(".lock"))
+  if lock_ids.any(id => @is_locked(id)) { return true }
+
+  known = @read() catch Damaged(_) { History.new() }
+  census = survivors.census()
+  if known.latest_attempt() is some(attempt) { return census.survivor_of(attempt.id) is not none }
+  output_ids = names.filter_map(name => name.strip_suffix(".output"))
+  (lock_ids + output_ids).any(id => census.survivor_of(id) is not none)
+}
+
+// Durably puts the key out of use, and leaves its folder as it is. The slot has to be from
+// `open_alone`.
+pub fn Slot.set_aside(self, root: Path) {
+  claim never uses files except [io.create_new, io.sync]
+
+  _ = io.create_new(aside_marker_path(root, @name), replacing: none)
+  io.sync(root)
 }

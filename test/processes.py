@@ -344,6 +344,13 @@ def expect_wait_is_bounded(key):
             assert (code, output) == (122, b"") and 9 < time.monotonic() - began < 20, key
             assert b"stranded" in errors and (b" %d " % helper in errors) == ("marks" in key), key
         assert not Path(f"{key}-asked").exists(), key
+
+        # It's in use even if its history can't be read.
+        entry = Path("keys", hashlib.sha256(key.encode()).hexdigest(), "1.json")
+        saved = entry.read_bytes()
+        entry.write_text("junk")
+        assert once("retire", "--damaged") == (0, b"", b""), key
+        entry.write_bytes(saved)
     finally:
         os.kill(helper, signal.SIGKILL)
     wait_until(lambda: states()[key] == ("unknown", "1"))

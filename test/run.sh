@@ -78,6 +78,19 @@ expect_file out ""
 expect_exit 125 show --output bytes
 expect_file effects ran
 
+# A damaged key is set aside, and stays refused even once its folder is removed.
+expect_exit 0 run junk sh -c 'echo ran >> effects'
+name=$(printf junk | sha256sum | cut -c1-64)
+echo junk > "keys/$name/2.json"
+cp -R "keys/$name" before
+expect_exit 0 retire --damaged
+expect_file out "$name"
+diff -r before "keys/$name"
+expect_exit 0 list
+rm -r "keys/$name"
+expect_exit 121 run junk sh -c 'echo ran >> effects'
+grep -q "keys/$name" err || fail "the folder isn't named: $(cat err)"
+
 # The records go in --dir, $ONCE_DIR, $XDG_STATE_HOME or $HOME, whichever comes first.
 expect_exit 0 --dir option run place true
 unset ONCE_DIR XDG_STATE_HOME

@@ -537,6 +537,21 @@ test "an entry that was changed is neither replayed nor a reason to run" {
   })
 }
 
+test "a status that was changed isn't replayed, even with the checksums stripped" {
+  with_once(() => {
+    _ = run_command("run s send")
+    for path in [entry_path("s", 1), entry_path("s", 2)] {
+      saved = read_file(path) else panic("the entry was saved")
+      (rest, _) = saved.cut_text(`,"checksum"`)
+      write_file(path, rest.replace(`"exit_status":3`, `"exit_status":0`) + "}\n")
+    }
+
+    expect run_command("run s send") == damage_at(entry_path("s", 1))
+    expect run_command("retire --damaged") == setting_aside(["s"])
+    expect run_command("run s send") == set_aside_refusal("s") and times_sent() == 1
+  })
+}
+
 test "a finding of no effect can't be copied to another key or attempt" {
   with_once(() => {
     for key in ["a", "b"] { interrupt(key) }

@@ -29,6 +29,12 @@ pub fn encode(folder_name: Str, earlier: [Entry], entry: Entry) -> Text {
 
 // Reads the next entry, and moves past it. Returns none if it's damaged.
 pub fn Link.decode(edit self, text: [u8]) -> Entry? {
+  // An entry is only believed if its text has the checksum of that entry, in that place.
+  claim if result is some(entry) {
+    last json.decode_saved<SavedEntry> returned found
+      and found.checksum == (old self).checksum_of(entry)
+  }
+
   saved = json.decode_saved<SavedEntry>(text) catch _ { return none }
   entry = Entry { at: saved.at, event: saved.event }
   digest = @checksum_of(entry)

@@ -59,3 +59,28 @@ test "no flipped bit or cut makes an entry read as another" {
     }
   }
 }
+
+// What a rewritten entry has in place of its checksum.
+type Checksum = original | absent | other(Text)
+
+test "a rewritten history reads as the original, or not at all" (
+  first: Entry,
+  rewrites: List<(Entry, Checksum)>,
+) {
+  originals = List.filled(rewrites.size, first)
+  var link = Link.first("key"), texts = List<Text>()
+  for (entry, checksum) in rewrites {
+    link.digest = link.checksum_of(first)
+    texts.push(json.encode(SavedEntry {
+      at: entry.at,
+      event: entry.event,
+      checksum: match checksum {
+        :original => link.digest
+        :absent => none
+        :other(text) => text
+      },
+    }))
+  }
+
+  expect (decode_all(texts) else originals) == originals
+}

@@ -13,8 +13,6 @@
   order be sent twice. A control group would stop that, but needs delegation on each machine.
 - **Must a key outlast the loss of its records?** Here a key that loses its folder, or a start with
   its stub and all after them, runs again. Noticing that takes a second copy in another place.
-- **Should the first release's entries still be believed?** Here they are, so a changed status in one
-  is replayed. Refusing them would fail each of those keys with 125.
 - **Should attempts go on being numbered after `retire --forget`?** Here they begin again at 1, so a
   `settle` that's repeated late can apply to the key's next use. Numbering on means keeping a record.
 
@@ -52,8 +50,6 @@
   and stops with 141 if its reader goes away.
 - Retiring keeps a key's history, with its command line and any output that a settlement supplied.
 - A key can have at most 131,062 bytes, since Linux has to pass it in `ONCE_KEY`.
-- The first release's entries are still read, but they have no checksum or stub, so a change to one or
-  the loss of the last isn't noticed. That release can't read newer entries.
 - `retire --damaged` counts a damaged key as in use while one of its attempts has a process left,
   unless the last entry is an outcome with its stub. So a stranded attempt isn't set aside.
 - A key whose history is sound isn't set aside for a damaged recording. `retire KEY` works on it.

@@ -5,15 +5,15 @@ import json { Json }
 import sha256
 import ./history { Entry, Event }
 
-// The first release wrote no checksums.
+// The first release wrote no checksums, so its entries count as damaged.
 data SavedEntry { at: Moment, event: Event, checksum: Text? }
 
 SavedEntry is Json { is_saved = true }
 
-// Stands for the entries so far. Once one of them has had a checksum, the rest need one.
-pub data Link { digest: Text, needs_checksum: Bool }
+// Stands for the entries so far.
+pub data Link { digest: Text }
 
-pub fn Link.first(folder_name: Str) -> Link { Link { digest: folder_name, needs_checksum: false } }
+pub fn Link.first(folder_name: Str) -> Link { Link { digest: folder_name } }
 
 fn Link.checksum_of(self, entry: Entry) -> Text {
   codec.hex(sha256.sha256("{@digest}\n{json.encode(entry)}"))
@@ -38,14 +38,8 @@ pub fn Link.decode(edit self, text: [u8]) -> Entry? {
   saved = json.decode_saved<SavedEntry>(text) catch _ { return none }
   entry = Entry { at: saved.at, event: saved.event }
   digest = @checksum_of(entry)
-  is_intact = if saved.checksum is some(checksum) {
-    checksum == digest
-  } else {
-    not @needs_checksum
-  }
+  if saved.checksum != digest { return none }
 
-  if not is_intact { return none }
-
-  self = Link { digest, needs_checksum: saved.checksum is not none }
+  @digest = digest
   entry
 }

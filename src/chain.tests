@@ -26,12 +26,14 @@ fn unchecked_texts() -> List<Text> {
 }
 
 fn samples() -> List<Entry> {
-  decode_all(unchecked_texts()) else panic("they're still readable")
+  unchecked_texts().map(text => json.try_decode<Entry>(text) else panic("it's an entry"))
 }
 
-test "a history from the first release can go on, but a checksum can't be dropped later" {
+test "an entry with no checksum is damaged, wherever it is" {
   (old_texts, new_texts) = (unchecked_texts(), encode_all(samples()))
-  expect decode_all(old_texts[..2] + new_texts[2..]) == samples()
+  expect decode_all(new_texts) == samples()
+  expect decode_all(old_texts) is none
+  expect decode_all(old_texts[..2] + new_texts[2..]) is none
   expect decode_all(new_texts[..2] + old_texts[2..]) is none
 }
 

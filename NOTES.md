@@ -1,20 +1,9 @@
 # Notes
 
 ## Open questions about the spec
-- **May a retired key be used again?** Here it may not: a late retry is refused, since running it
-  would send the order twice. `retire --forget` frees the key for an operator who wants that.
-- **Is a command that a signal killed completed?** Here it isn't. It was cut off at an arbitrary
-  point, so its outcome is unknown. Any exit status, even a failing one, completes a request.
-- **What does a duplicate get once an interrupted attempt is found to have happened?** There's no
-  whole original to replay, and a part would pass for the whole. So it gets the output and status
-  that the check or the operator supplied, which are nothing and 0 by default.
-- **May `once` require a control group for each attempt?** Here it doesn't. So if the watcher is
-  killed, a helper that has shed the lock and both marks isn't waited for, and a check can let its
-  order be sent twice. A control group would stop that, but needs delegation on each machine.
-- **Must a key outlast the loss of its records?** Here a key that loses its folder, or a start with
-  its stub and all after them, runs again. Noticing that takes a second copy in another place.
-- **Should attempts go on being numbered after `retire --forget`?** Here they begin again at 1, so a
-  `settle` that's repeated late can apply to the key's next use. Numbering on means keeping a record.
+- **Should `retire --damaged` set aside a damaged key whose attempt is stranded?** Here it passes over
+  it as in use, since nobody may retire a stranded attempt. So `list` fails until its processes end.
+  Only a last entry that's an outcome, with its stub, shows that a process isn't a stranded attempt's.
 
 ## Rules that must always hold
 1. My command runs at most once for a key, however many callers send it and whatever crashes.
@@ -32,7 +21,8 @@
   could be neither compared nor replayed. Descriptor 100 is its attempt's lock.
 - Variables whose names begin with `STET_` don't reach the command.
 - A key stays tied to its arguments and input even after an attempt that had no effect.
-- An attempt lasts until the command has exited and its output and errors have closed.
+- An attempt lasts until the command has exited and its output and errors have closed. Any exit
+  status, even a failing one, completes the request.
 - A process is an attempt's if it has descriptor 100 or one of the two marks that README.md describes.
   If the state depends on /proc, and that can't be read or doesn't show the caller itself, the call
   fails with 125.
@@ -50,7 +40,5 @@
   and stops with 141 if its reader goes away.
 - Retiring keeps a key's history, with its command line and any output that a settlement supplied.
 - A key can have at most 131,062 bytes, since Linux has to pass it in `ONCE_KEY`.
-- `retire --damaged` counts a damaged key as in use while one of its attempts has a process left,
-  unless the last entry is an outcome with its stub. So a stranded attempt isn't set aside.
 - A key whose history is sound isn't set aside for a damaged recording. `retire KEY` works on it.
 - A damaged record or recording fails with 125. It's never a reason to run the command again.

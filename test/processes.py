@@ -12,6 +12,7 @@ import time
 from concurrent.futures import ThreadPoolExecutor
 from itertools import product
 from pathlib import Path
+from threading import Lock
 
 os.environ["ONCE_DIR"] = os.path.abspath("keys")
 PIPE = subprocess.PIPE
@@ -312,6 +313,9 @@ with open(f"{key}-pids", "w") as file: file.write(f"{os.getpid()} {os.getppid()}
 if "gives-up" in key: time.sleep(60)
 """
 
+# The cases share a folder, and one mustn't end its helper while another has just read its junk.
+ONE_DAMAGED_KEY = Lock()
+
 
 def expect_wait_is_bounded(key):
     words = ["run", "--check", f"touch {key}-asked", key, sys.executable, "-c", LEAVES_HELPER]
@@ -348,9 +352,10 @@ def expect_wait_is_bounded(key):
         # It's in use even if its history can't be read.
         entry = Path("keys", hashlib.sha256(key.encode()).hexdigest(), "1.json")
         saved = entry.read_bytes()
-        entry.write_text("junk")
-        assert once("retire", "--damaged") == (0, b"", b""), key
-        entry.write_bytes(saved)
+        with ONE_DAMAGED_KEY:
+            entry.write_text("junk")
+            assert once("retire", "--damaged") == (0, b"", b""), key
+            entry.write_bytes(saved)
     finally:
         os.kill(helper, signal.SIGKILL)
     wait_until(lambda: states()[key] == ("unknown", "1"))

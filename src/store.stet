@@ -59,9 +59,8 @@ pub spec fn is_not_set_aside(root: Path, name: Str) -> Bool {
 
 // Opens a key's folder, and makes it if the key is new.
 pub fn open_or_create(root: Path, key: Str) -> Slot {
-  claim if succeeds {
-    result.name == name_of(key) and is_not_set_aside(root, result.name)
-  }
+  claim if succeeds { result.name == name_of(key) }
+  claim if succeeds { is_not_set_aside(root, result.name) }
 
   name = name_of(key)
   loop {
@@ -76,7 +75,7 @@ pub fn open_or_create(root: Path, key: Str) -> Slot {
 
 // Opens the folder with this name, or returns none if there isn't one.
 pub fn open(root: Path, name: Str, wait: Duration = forever) -> Slot? {
-  claim if succeeds and result is not none { is_not_set_aside(root, name) }
+  claim if succeeds and result is some(slot) { slot.name == name and is_not_set_aside(root, name) }
 
   path = usable_folder(root, name)
   folder = io.Folder.open_to_read(path) catch io.Error { reason: :missing, .. } { return none }

@@ -1,5 +1,6 @@
 // These tests run the real main on a simulated machine, where `send` is the command with an effect.
 import exec { Script }
+import sim
 import tasks
 import server/scenarios {
   CommandResult, count_files_containing, main_host, move_clock, power_loss, read_file, remove_file,
@@ -912,6 +913,7 @@ test "among operators and callers at once, a damaged key is set aside once, and 
   with_once(() => {
     _ = run_command("run a send")
     write_file(entry_path("a", 2), "junk")
+    sim.set_max_delay(10ms)  // A caller that stalls for a second has the key in use.
     lines = ["retire --damaged", "retire --damaged", "run a send", "run b send"]
     results = simulate(only: [], () => tasks.map(lines, line => run_command(line)))
     expect results[0].exit_code == 0 and results[1].exit_code == 0

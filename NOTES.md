@@ -1,9 +1,7 @@
 # Notes
 
 ## Open questions about the spec
-- **Should `retire --damaged` set aside a damaged key whose attempt is stranded?** Here it passes over
-  it as in use, since nobody may retire a stranded attempt. So `list` fails until its processes end.
-  Only a last entry that's an outcome, with its stub, shows that a process isn't a stranded attempt's.
+None.
 
 ## Rules that must always hold
 1. My command runs at most once for a key, however many callers send it and whatever crashes.
@@ -15,6 +13,11 @@
 7. Nobody settles, repeats or retires a stranded attempt.
 8. A key that's set aside never runs again, whatever crashes.
 9. A sound key is never set aside.
+10. An attempt that timed out or exited with a listed status never completes, and is only repeated on
+    evidence that it had no effect.
+11. A saved check only settles the attempt that it was saved with, and only runs in that attempt's
+    folder.
+12. `check` never runs a request's command.
 
 ## Other rules
 - The command gets no descriptors of its caller's, since what came through one, as from `<(...)`,
@@ -22,7 +25,10 @@
 - Variables whose names begin with `STET_` don't reach the command.
 - A key stays tied to its arguments and input even after an attempt that had no effect.
 - An attempt lasts until the command has exited and its output and errors have closed. Any exit
-  status, even a failing one, completes the request.
+  status that `--unknown-on` doesn't list, even a failing one, completes the request.
+- If `--unknown-on` is given more than once, all of its lists count.
+- An attempt has timed out unless its runner saw it end before the limit. So it has if the command has
+  exited but its output is still open, or if the runner was paused until after the limit.
 - A process is an attempt's if it has descriptor 100 or one of the two marks that README.md describes.
   If the state depends on /proc, and that can't be read or doesn't show the caller itself, the call
   fails with 125.
@@ -32,13 +38,21 @@
   since it would wait for itself.
 - A duplicate that has printed part of an attempt exits with 122 if that attempt is interrupted, even
   with `--check`, so that one call never prints output from two attempts. Call it again.
-- Several duplicates may run the check at once. The first verdict counts. A check has no time limit,
-  gets no input, and writes to its caller's standard error.
+- Several duplicates may run the check at once. The first verdict counts. A check gets no input, and
+  writes to its caller's standard error. Its only time limit is that caller's `--timeout`, at which it
+  gets SIGTERM, and SIGKILL a second later.
+- A saved check's folder is kept as a path with its links resolved. If the folder has no path, as when
+  it has been removed, the command still runs, and that check never gives a verdict.
+- `check --all` only deals with the attempts that it first listed. It passes over one that's settled
+  meanwhile, even if the request has become unknown again.
 - If the caller's reader goes away, the command still runs to its end, and the call exits with 141.
 - If the disk fills or fails, the command still runs to its end, and the outcome is unknown.
 - A request's age counts from its outcome. `retire --older-than` passes over a key that's in use,
   and stops with 141 if its reader goes away.
-- Retiring keeps a key's history, with its command line and any output that a settlement supplied.
+- Retiring keeps a key's history, with its command line, its saved checks, why an attempt was in doubt
+  and any output that a settlement supplied.
 - A key can have at most 131,062 bytes, since Linux has to pass it in `ONCE_KEY`.
+- `retire --damaged` passes over a stranded key. Only a last entry that's an outcome, with its stub,
+  shows that a process isn't a stranded attempt's.
 - A key whose history is sound isn't set aside for a damaged recording. `retire KEY` works on it.
 - A damaged record or recording fails with 125. It's never a reason to run the command again.

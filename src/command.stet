@@ -3,9 +3,10 @@ import exec
 import io
 import net
 import tasks
-import ./history { Request }
+import ./history { Doubt, Request }
 import ./input { Input }
 import ./recording { Chunk, Recorder, Stream }
+import ./statuses { Statuses }
 import ./store { AttemptFiles }
 import ./survivors
 
@@ -17,8 +18,13 @@ const lock_descriptor = 100
 
 const chunk_bytes = 64 << 10
 
+// What the call that starts an attempt says about its end. It's no part of the request.
+pub data Terms { unknown_on: List<Statuses> }
+
 pub type Ending =
   | exited(u8)
+  // By its terms, it may have done any part of its work.
+  | doubtful(doubt: Doubt, reason: Text)
   // It certainly never ran. The status is the one that a shell would give.
   | not_started(exit_status: u8, reason: Text)
   // It may have done any part of its work.
@@ -28,6 +34,7 @@ pub type Ending =
 pub fn execute(
   request: Request,
   given: Input,
+  terms: Terms,
   files: AttemptFiles,
   edit recorder: Recorder,
 ) -> Ending {
@@ -56,6 +63,17 @@ pub fn execute(
     last exec.wait_for_end returned :exited(code) and code == status and Recorder.add never failed
   }
 
+  // A listed status never completes it, and no other status is put in doubt.
+  claim if result is :exited(status) {
+    every list in terms.unknown_on { not list.has(status) }
+  }
+
+  claim if result is :doubtful(:exited(status), _) {
+    last exec.wait_for_end returned :exited(code)
+      and code == status
+      and any list in terms.unknown_on { list.has(status) }
+  }
+
   child = match start(request, given, files) catch e { return :not_started(125, "{e}") } {
     :started(started) => started
     :not_runnable => return :not_started(126, "it isn't a program")
@@ -69,6 +87,8 @@ pub fn execute(
 
   lost = record_streams(child, edit recorder)
   match exec.wait_for_end(child) {
+    :exited(code) if terms.unknown_on.any(list => list.has(u8(code))) =>
+      in_doubt(:exited(u8(code)), lost)
     :exited(code) => if lost is some(reason) {
       :cut_off("it exited with {code}, but its output wasn't recorded: {reason}")
     } else {
@@ -77,6 +97,11 @@ pub fn execute(
     :killed(signal) => :cut_off("it was killed by signal {signal}")
     :gone | :timed_out => :cut_off("its exit wasn't seen")
   }
+}
+
+fn in_doubt(doubt: Doubt, lost: Text?) -> Ending {
+  loss = if lost is some(reason) { ", and its output wasn't recorded: {reason}" } else { "" }
+  :doubtful(doubt, "the command {doubt.description()}{loss}")
 }
 
 fn start(request: Request, given: Input, files: AttemptFiles) -> exec.StartResult {

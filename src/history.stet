@@ -12,6 +12,15 @@ pub data Seal { size: Size, digest: Text }
 
 pub data Completion { exit_status: u8, seal: Seal }
 
+// Why a runner left its attempt without an outcome, at its caller's request.
+pub type Doubt = exited(u8)
+
+pub fn Doubt.description(self) -> Text {
+  match self {
+    :exited(status) => "exited with {status}"
+  }
+}
+
 // Who found out whether an attempt had its effect. The runner knows when a command didn't start.
 pub type Witness = check(Text) | operator | runner
 

@@ -3,7 +3,7 @@ import cli
 import io
 import settings
 import system
-import ./command
+import ./command { Terms }
 import ./history { Request, Substitute }
 import ./input
 import ./inspect
@@ -12,18 +12,19 @@ import ./problem { Problem, Stranded }
 import ./retire
 import ./run
 import ./settle
+import ./statuses { Statuses }
 import ./store { Damaged, SetAside }
 
 // The command is only executed by the process that has just created its start entry, and for the
 // request that the entry names.
-claim before command.execute(request, _, files, _) {
+claim before command.execute(request, _, _, files, _) {
   last store.Slot.append(_, _, event) returned some(_)
     and event is :started(attempt)
     and attempt.request == request
     and attempt.id == files.id
 }
 
-claim before command.execute(_, _, _, _) { not command.execute called }
+claim before command.execute(_, _, _, _, _) { not command.execute called }
 claim never uses programs except [command.execute, settle.ask, playback.Playback.write_errors]
 
 // Whichever command settles an attempt, it has just seen that attempt as unknown, and so neither
@@ -63,11 +64,14 @@ type Action =
 type Key = Text where not it.is_empty(), "can't be empty"
 
 data Run {
-  check: Text?,    // a shell line that prints "happened" or "no-effect" for an interrupted attempt
+  check: Text?,  // a shell line that prints "happened" or "no-effect" for an interrupted attempt
   no_input: Bool,  // leave standard input unread, and give the command none
+  unknown_on: List<Statuses>,  // exit statuses that leave the outcome unknown, such as 7,22-28
 }
 
-Run is cli.Cli { check as "--check LINE", no_input as "-n --no-input" }
+Run is cli.Cli {
+  check as "--check LINE", no_input as "-n --no-input", unknown_on as "--unknown-on LIST"
+}
 
 data Listing {
   unknown: Bool,  // only those that are unknown or stranded
@@ -137,7 +141,7 @@ fn command_words(rest: cli.Rest) -> List<Text> {
 
 fn run_request(root: Path, key: Str, words: List<Text>, options: Run) -> u8 {
   // The request is the caller's own, with all of standard input unless they left that out.
-  claim before run.answer(_, request, given, _) {
+  claim before run.answer(_, request, given, _, _) {
     request.key == key
       and request.command == words
       and if options.no_input {
@@ -147,12 +151,14 @@ fn run_request(root: Path, key: Str, words: List<Text>, options: Run) -> u8 {
       }
   }
 
-  claim before run.answer(_, _, _, _) { store.is_not_set_aside(root, store.name_of(key)) }
+  claim before run.answer(_, _, _, _, terms) { identical(terms.unknown_on, options.unknown_on) }
+  claim before run.answer(_, _, _, _, _) { store.is_not_set_aside(root, store.name_of(key)) }
 
   io.make_folders(root)
   given = if options.no_input { input.empty() } else { input.from_stdin(root) }
   request = Request { key, command: words, input_digest: given.digest }
-  run.answer(store.open_or_create(root, key), request, given, options.check)
+  terms = Terms { unknown_on: options.unknown_on }
+  run.answer(store.open_or_create(root, key), request, given, options.check, terms)
 }
 
 fn open_key(root: Path, key: Str) -> store.Slot {

@@ -922,3 +922,55 @@ test "among operators and callers at once, a damaged key is set aside once, and 
     expect results[3] == sent and listed() == ["b | completed | 1 | send"] and times_sent() == 2
   })
 }
+
+// What the runner gets from `send` if 3 is a doubtful status.
+const doubted = CommandResult {
+  exit_code: 122,
+  stdout: sent.stdout,
+  stderr: sent.stderr + "once: the outcome is unknown: the command exited with 3\n",
+}
+
+test "a listed status leaves the request unknown, and its runner doesn't check it" {
+  list = each("3", "7,2-4", "1-255", "3 --unknown-on 7")
+  with_once(() => {
+    expect run_command("run --unknown-on {list} --check absent a send") == doubted
+    expect listed("--unknown") == ["a | unknown | 1 | send"]
+    expect run_command("run a send") == unknown and Exec.calls == [["send"]]
+    expect run_command("run --check absent a send") == sent and times_sent() == 2
+  })
+}
+
+test "any other status completes the request, whatever a duplicate lists" {
+  with_once(() => {
+    runner = start_command("run -n --unknown-on 1-2,4-255 a send")
+    wait(200ms)
+    for _ in 0..2 { expect run_command("run --unknown-on 3 a send") == sent }
+    expect runner.wait_for_exit(1m) == 3 and times_sent() == 1
+  })
+}
+
+test "a follower takes a doubtful exit for an interruption" {
+  with_once(() => {
+    _ = start_command("run -n --unknown-on 3 a send")
+    wait(200ms)
+    followed = run_command("run --check absent a send")
+    expect followed.exit_code == 122 and followed.stderr.contains(Problem.interrupted.message)
+    expect Exec.calls == [["send"]]
+  })
+}
+
+test "a command that can't be started had no effect, even if its status is listed" {
+  with_once(() => {
+    Exec.register_once("send", Script { runnable: false })
+    expect run_command("run --unknown-on 126-127 a send").exit_code == 126
+    expect listed() == ["a | no-effect | 1 | send"]
+  })
+}
+
+test "a list of statuses that isn't one is a mistake in the command line" {
+  with_once(() => {
+    refused = run_command("run -n --unknown-on {each("0,7", "9-3", "''")} d send")
+    expect refused.exit_code == 2 and refused.stdout == ""
+    expect refused.stderr.contains("--unknown-on") and listed() == []
+  })
+}

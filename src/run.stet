@@ -1,6 +1,6 @@
 // Answers one request: runs it, follows whoever is running it, or replays its result.
 import io
-import ./command { Ending }
+import ./command { Ending, Terms }
 import ./history { Attempt, Completion, Event, History, Request, Seal }
 import ./input { Input }
 import ./playback { Playback }
@@ -11,7 +11,7 @@ import ./store { AttemptFiles, Slot }
 import ./survivors
 
 // Returns the exit status for the caller.
-pub fn answer(slot: Slot, request: Request, given: Input, check: Text?) -> u8 {
+pub fn answer(slot: Slot, request: Request, given: Input, check: Text?, terms: Terms) -> u8 {
   proved require slot.name == store.name_of(request.key)
   proved require request.input_digest == given.digest
 
@@ -21,6 +21,9 @@ pub fn answer(slot: Slot, request: Request, given: Input, check: Text?) -> u8 {
       target.name == slot.name and last Slot.look returned seen and identical(seen.history, known)
     }
   }
+
+  // An attempt that this call starts runs on this call's terms.
+  claim before command.execute(_, _, used, _, _) { identical(used, terms) }
 
   // A check only runs when the key was last seen to be unknown, and not running or stranded.
   claim before settle.by_check(_, checked, _) {
@@ -84,7 +87,8 @@ pub fn answer(slot: Slot, request: Request, given: Input, check: Text?) -> u8 {
     }
 
     match known.latest() {
-      none | some(:no_effect(_)) => if try_to_run(slot, known, request, given) is some(status) {
+      none | some(:no_effect(_)) => if try_to_run(slot, known, request, given, terms)
+          is some(status) {
         return status
       }
       some(:started(attempt)) => if view.state is :unknown {
@@ -139,7 +143,7 @@ fn follow(slot: Slot, started: History, attempt: Attempt) -> u8? {
 }
 
 // Returns none if another caller took the key first.
-fn try_to_run(slot: Slot, known: History, request: Request, given: Input) -> u8? {
+fn try_to_run(slot: Slot, known: History, request: Request, given: Input, terms: Terms) -> u8? {
   proved require known.latest() is none | some(:no_effect(_)) and known.is_for(request)
   proved require request.input_digest == given.digest
 
@@ -155,7 +159,7 @@ fn try_to_run(slot: Slot, known: History, request: Request, given: Input) -> u8?
   // away, that affects neither the command nor the duplicates.
   var held = some(files)  // The lock goes when the recording ends, however long the printing takes.
   (ending, recorded) = live.print_during(() => {
-    record(slot, started, request, given, held.take() else panic("this is called once"))
+    record(slot, started, request, given, terms, held.take() else panic("this is called once"))
   })
 
   match ending {
@@ -164,7 +168,7 @@ fn try_to_run(slot: Slot, known: History, request: Request, given: Input) -> u8?
       status
     }
     :not_started(status, reason) => problem.report(status, "can't run the command: {reason}")
-    :cut_off(reason) =>
+    :doubtful(_, reason) | :cut_off(reason) =>
       problem.report(Problem.unknown.exit_code, "the outcome is unknown: {reason}")
   }
 }
@@ -176,6 +180,7 @@ fn record(
   started: History,
   request: Request,
   given: Input,
+  terms: Terms,
   take files: AttemptFiles,
 ) -> (Ending, Seal) {
   proved require started.latest() is some(:started(_))
@@ -193,7 +198,7 @@ fn record(
   }
 
   var recorder = Recorder.new(files.output)
-  var ending = command.execute(request, given, files, edit recorder)
+  var ending = command.execute(request, given, terms, files, edit recorder)
   save_outcome(slot, started, ending, recorder) catch e {
     ending = :cut_off("the command's end couldn't be saved: {e}")
   }
@@ -207,7 +212,7 @@ fn save_outcome(slot: Slot, started: History, ending: Ending, recorder: Recorder
   outcome: Event = match ending {
     :exited(exit_status) => :completed(Completion { exit_status, seal: recorder.seal() })
     :not_started(_, _) => :no_effect(:runner)
-    :cut_off(_) => return
+    :doubtful(_, _) | :cut_off(_) => return
   }
 
   // Nobody else adds an entry while this process holds the attempt's lock.

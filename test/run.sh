@@ -71,6 +71,11 @@ expect_exit 0 run missing ./later
 for _ in 1 2; do expect_exit 122 run killed sh -c 'echo ran >> killed; kill -9 $$'; done
 expect_file killed ran
 
+# A listed 127 is only in doubt if the command itself exited with it.
+for _ in 1 2; do expect_exit 127 run --unknown-on 1-255 absent ./absent; done
+expect_exit 122 run --unknown-on 1-255 doubtful sh -c 'echo sending; exit 127'
+expect_file out sending
+
 # A damaged recording isn't replayed, and isn't a reason to run again.
 printf x >> "$(echo keys/"$(printf bytes | sha256sum | cut -c1-64)"/*.output)"
 expect_exit 125 run bytes sh -c "$copy" < in

@@ -70,7 +70,14 @@ pub fn show(slot: Slot) {
     text.add("process  {pid}\n")
   }
 
-  for entry in view.history.entries { text.add("{time_text(entry.at)}  {describe(entry.event)}\n") }
+  doubts = slot.doubts()
+  for entry in view.history.entries {
+    text.add("{time_text(entry.at)}  {describe(entry.event)}\n")
+    if entry.event is :started(attempt) and doubts.get(attempt.id) is some(doubt) {
+      text.add("  {doubt.description()}\n")
+    }
+  }
+
   io.write_stdout(text)
 }
 

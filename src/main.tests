@@ -974,3 +974,70 @@ test "a list of statuses that isn't one is a mistake in the command line" {
     expect refused.stderr.contains("--unknown-on") and listed() == []
   })
 }
+
+// Returns the history that `show` prints, without its times.
+fn shown(key: Str) -> List<Text> {
+  lines = run_command("show {key}").stdout.lines()
+  lines[5..].map(line => "{line.cut_text("  ").1 else ""}")
+}
+
+test "show keeps each attempt's doubtful exit, even once the key is retired" {
+  with_once(() => {
+    _ = run_command("run --unknown-on 3 a send")
+    power_loss()
+    expect shown("a") == ["started", "exited with 3"]
+    _ = run_command("settle a no-effect")
+    interrupt("a", "--unknown-on 3")
+    _ = run_command("settle a no-effect --attempt 2")
+    Exec.register_once("send", Script { code: 28 })
+    _ = run_command("run --unknown-on 28 a send")
+    _ = run_command("settle a happened --attempt 3")
+    _ = run_command("retire a")
+    expect shown("a") == [
+      "started",
+      "exited with 3",
+      "had no effect, says an operator",
+      "started",
+      "had no effect, says an operator",
+      "started",
+      "exited with 28",
+      "happened, with exit status 0, says an operator",
+      "retired",
+    ]
+  })
+}
+
+test "a doubtful exit with a process left is stranded, and isn't set aside if it's damaged" {
+  with_once(() => {
+    _ = run_command("run --unknown-on 3 a send")
+    leave_survivor()
+    expect listed("--unknown") == ["a | stranded | 1 | send"]
+    write_file(entry_path("a", 1), "junk")
+    expect run_command("retire --damaged") == done
+  })
+}
+
+test "a doubtful exit is reported even if the disk has filled" {
+  with_once(() => {
+    runner = start_command("run -n --unknown-on 3 a send")
+    wait(500ms)
+    set_disk_fault(:full)
+    expect runner.wait_for_exit(1m) == 122
+    expect runner.stderr().contains("exited with 3, and its output wasn't recorded")
+    set_disk_fault(:ok)
+    expect run_command("run a send") == unknown
+  })
+}
+
+test "whatever fails, a listed status is never a result, and the command isn't repeated" {
+  set_time_limit(120s)
+  with_once(() => {
+    result = simulate(() => run_command("run -n --unknown-on 1,3 a send"))
+    wait(10s)
+    power_loss()
+    expect not is_completed(result)
+    if times_sent() > 0 {
+      expect run_command("run a send") == unknown and times_sent() == 1
+    }
+  })
+}

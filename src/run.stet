@@ -199,20 +199,24 @@ fn record(
 
   var recorder = Recorder.new(files.output)
   var ending = command.execute(request, given, terms, files, edit recorder)
-  save_outcome(slot, started, ending, recorder) catch e {
-    ending = :cut_off("the command's end couldn't be saved: {e}")
+  save_ending(slot, started, files.id, ending, recorder) catch e {
+    ending = :cut_off(match ending {
+      :doubtful(_, reason) => "{reason}, but that couldn't be saved: {e}"
+      else => "the command's end couldn't be saved: {e}"
+    })
   }
 
   (ending, recorder.written())
 }
 
-fn save_outcome(slot: Slot, started: History, ending: Ending, recorder: Recorder) {
+fn save_ending(slot: Slot, started: History, attempt_id: Str, ending: Ending, recorder: Recorder) {
   proved require started.latest() is some(:started(_))
 
   outcome: Event = match ending {
     :exited(exit_status) => :completed(Completion { exit_status, seal: recorder.seal() })
     :not_started(_, _) => :no_effect(:runner)
-    :doubtful(_, _) | :cut_off(_) => return
+    :doubtful(doubt, _) => return slot.save_doubt(attempt_id, doubt)
+    :cut_off(_) => return
   }
 
   // Nobody else adds an entry while this process holds the attempt's lock.

@@ -6,6 +6,8 @@
 //   ID.output            An attempt's recorded output.
 //   ID.lock              Locked for as long as that attempt's runner or command is alive. The
 //                        runner alone also locks its first byte, which is a separate kind of lock.
+//   ID.exited-with-N     Empty. It says why that attempt's runner left it in doubt. That's no outcome,
+//                        and only `show` goes by it, so it isn't an entry.
 //
 // Whoever uses a folder holds a shared lock on it, and whoever retires it holds an exclusive one.
 // An empty NAME.set-aside beside a folder keeps everyone out for good, even if the folder goes.
@@ -14,7 +16,7 @@ import io
 import sha256
 import system
 import ./chain { Link }
-import ./history { Attempt, Entry, Event, History }
+import ./history { Attempt, Doubt, Entry, Event, History }
 import ./survivors
 
 // Long enough for a listing or a short replay to let go of a folder.
@@ -342,12 +344,38 @@ pub fn Slot.abandon_attempt(self, take files: AttemptFiles) {
   io.remove(@lock_path(files.id), durable: false)
 }
 
-// Removes all but the history. The slot has to be from `open_alone`.
+// Durably notes why this process is leaving its attempt without an outcome.
+pub fn Slot.save_doubt(self, attempt_id: Str, doubt: Doubt) {
+  claim never uses files except [io.create_new, io.sync]
+
+  ending = match doubt {
+    :exited(status) => "exited-with-{status}"
+  }
+
+  _ = io.create_new("{@path}/{attempt_id}.{ending}", replacing: none)
+  io.sync(@path)
+}
+
+// Returns the attempt's id and the doubt that a file stands for.
+fn doubt_in(name: Str) -> (Text, Doubt)? {
+  (attempt_id, some(ending)) = name.cut('.') else return none
+  status = try (try ending.strip_prefix("exited-with-")).to_int()
+  (attempt_id, :exited(try u8.of(status)))
+}
+
+// Returns the saved doubts, by their attempts' ids.
+pub fn Slot.doubts(self) -> Map<Text, Doubt> {
+  Map.of_pairs(io.list_names(@path).filter_map(name => doubt_in(name)))
+}
+
+// Removes all but the history and its doubts. The slot has to be from `open_alone`.
 pub fn Slot.remove_attempt_files(self, known: History) {
   proved require known.latest() is some(:retired)
 
   for name in io.list_names(@path) {
-    if entry_number(name) is none { io.remove("{@path}/{name}", durable: false) }
+    if entry_number(name) is none and doubt_in(name) is none {
+      io.remove("{@path}/{name}", durable: false)
+    }
   }
 
   io.sync(@path)

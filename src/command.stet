@@ -3,6 +3,7 @@ import exec
 import io
 import net
 import tasks
+import unix
 import ./history { Doubt, Request }
 import ./input { Input }
 import ./recording { Chunk, Recorder, Stream }
@@ -10,8 +11,14 @@ import ./statuses { Statuses }
 import ./store { AttemptFiles }
 import ./survivors
 
-// How long a command has between SIGTERM and SIGKILL once its runner has died.
+// How long a command has between SIGTERM and SIGKILL once its runner has died, or its time is up.
 const grace = 5s
+
+// How long the runner then goes on recording, for output that something still holds open.
+const after_kill = 1s
+
+// How often it looks for processes that are still being stopped.
+const search_pause = 50ms
 
 // The command inherits the attempt's lock as this descriptor, above those that scripts use.
 const lock_descriptor = 100
@@ -19,7 +26,7 @@ const lock_descriptor = 100
 const chunk_bytes = 64 << 10
 
 // What the call that starts an attempt says about its end. It's no part of the request.
-pub data Terms { unknown_on: List<Statuses> }
+pub data Terms { unknown_on: List<Statuses>, timeout: Duration }
 
 pub type Ending =
   | exited(u8)
@@ -30,7 +37,7 @@ pub type Ending =
   // It may have done any part of its work.
   | cut_off(reason: Text)
 
-// Runs the command until it has exited and its streams have closed.
+// Runs the command until it has exited and its streams have closed, or it has been stopped.
 pub fn execute(
   request: Request,
   given: Input,
@@ -74,6 +81,11 @@ pub fn execute(
       and any list in terms.unknown_on { list.has(status) }
   }
 
+  // Nor does it complete once any of its processes has been told to stop.
+  claim if result is :exited(_) {
+    Exec.signal never called and ProcessControl.signal never called
+  }
+
   child = match start(request, given, files) catch e { return :not_started(125, "{e}") } {
     :started(started) => started
     :not_runnable => return :not_started(126, "it isn't a program")
@@ -85,8 +97,17 @@ pub fn execute(
     :failed(cause) => return :not_started(126, "{cause}")
   }
 
-  lost = record_streams(child, edit recorder)
-  match exec.wait_for_end(child) {
+  deadline = Clock.monotonic() + terms.timeout
+  ((lost, end), was_stopped) = tasks.race(
+    () => {
+      recorded = record_streams(child, edit recorder)
+      (recorded, wait_for_end(child, files.id, deadline))
+    },
+    () => stop_after(terms.timeout, child, files.id),
+  )
+  if was_stopped { return in_doubt(:timed_out, lost) }
+
+  match end else return in_doubt(:timed_out, lost) {
     :exited(code) if terms.unknown_on.any(list => list.has(u8(code))) =>
       in_doubt(:exited(u8(code)), lost)
     :exited(code) => if lost is some(reason) {
@@ -96,6 +117,41 @@ pub fn execute(
     }
     :killed(signal) => :cut_off("it was killed by signal {signal}")
     :gone | :timed_out => :cut_off("its exit wasn't seen")
+  }
+}
+
+// Returns none if the command's end wasn't seen before the deadline. It then also waits for the
+// attempt's other processes, so that they're still stopped.
+fn wait_for_end(child: exec.Child, attempt_id: Str, deadline: MonotonicTime) -> exec.StopResult? {
+  end = exec.wait_for_end(child)
+  if Clock.monotonic() < deadline { return end }
+
+  var survivor: Int? = none
+  loop {
+    survivor = try (survivors.find(attempt_id, survivor) catch _ { none })
+    if tasks.sleep(search_pause) is not :woke { return none }
+  }
+}
+
+// Stops the attempt's processes once its time is up. Returns false if it's canceled before that.
+fn stop_after(timeout: Duration, child: exec.Child, attempt_id: Str) -> Bool {
+  if tasks.sleep(timeout) is not :woke { return false }
+
+  signal(child, attempt_id, :term)
+  if tasks.sleep(grace) is :woke {
+    signal(child, attempt_id, :kill)
+    _ = tasks.sleep(after_kill)
+  }
+
+  true
+}
+
+// The command's watcher passes a signal on to all of its descendants, but only until it has exited.
+fn signal(child: exec.Child, attempt_id: Str, kind: unix.SignalKind) {
+  if Exec.has_ended(child) {
+    survivors.signal_all(attempt_id, kind)
+  } else {
+    _ = Exec.signal(child, kind, true)
   }
 }
 
@@ -161,7 +217,7 @@ fn record_streams(child: exec.Child, edit recorder: Recorder) -> Text? {
       }
     }
 
-    if tasks.is_canceled() { return "the runner was canceled" }
+    if tasks.is_canceled() { return "the runner stopped waiting for it" }
   }
 
   lost

@@ -13,11 +13,12 @@ pub data Seal { size: Size, digest: Text }
 pub data Completion { exit_status: u8, seal: Seal }
 
 // Why a runner left its attempt without an outcome, at its caller's request.
-pub type Doubt = exited(u8)
+pub type Doubt = exited(u8) | timed_out
 
 pub fn Doubt.description(self) -> Text {
   match self {
     :exited(status) => "exited with {status}"
+    :timed_out => "timed out"
   }
 }
 

@@ -67,11 +67,14 @@ data Run {
   check: Text?,  // a shell line that prints "happened" or "no-effect" for an interrupted attempt
   no_input: Bool,  // leave standard input unread, and give the command none
   unknown_on: List<Statuses>,  // exit statuses that leave the outcome unknown, such as 7,22-28
+  timeout: TimeLimit?,  // stop the command after this long, and leave the outcome unknown
 }
 
 Run is cli.Cli {
   check as "--check LINE", no_input as "-n --no-input", unknown_on as "--unknown-on LIST"
 }
+
+type TimeLimit = Duration where it > 0s, "has to be above zero"
 
 data Listing {
   unknown: Bool,  // only those that are unknown or stranded
@@ -151,13 +154,17 @@ fn run_request(root: Path, key: Str, words: List<Text>, options: Run) -> u8 {
       }
   }
 
-  claim before run.answer(_, _, _, _, terms) { identical(terms.unknown_on, options.unknown_on) }
+  claim before run.answer(_, _, _, _, terms) {
+    identical(terms.unknown_on, options.unknown_on)
+      and terms.timeout == (options.timeout else forever)
+  }
+
   claim before run.answer(_, _, _, _, _) { store.is_not_set_aside(root, store.name_of(key)) }
 
   io.make_folders(root)
   given = if options.no_input { input.empty() } else { input.from_stdin(root) }
   request = Request { key, command: words, input_digest: given.digest }
-  terms = Terms { unknown_on: options.unknown_on }
+  terms = Terms { unknown_on: options.unknown_on, timeout: options.timeout else forever }
   run.answer(store.open_or_create(root, key), request, given, options.check, terms)
 }
 

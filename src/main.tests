@@ -1041,3 +1041,71 @@ test "whatever fails, a listed status is never a result, and the command isn't r
     }
   })
 }
+
+const timed_out_note = "once: the outcome is unknown: the command timed out\n"
+
+test "a command is stopped at its time limit, and its runner doesn't check it" {
+  with_once(() => {
+    expect run_command("run --timeout 500ms --check absent a send") == CommandResult {
+      exit_code: 122,
+      stdout: "sending\n",
+      stderr: "low stock\n" + timed_out_note,
+    }
+
+    expect Exec.signals == [:term] and Exec.calls == [["send"]]
+    expect run_command("run a send") == unknown and shown("a")[0] == "started"
+    expect run_command("run --timeout 2s --check absent a send") == sent
+    expect shown("a").has("timed out")
+  })
+}
+
+test "what's printed after the limit is kept, but a success then doesn't count" {
+  with_once(() => {
+    Exec.register_once("send", Script {
+      steps: [:sleep(3s), :stdout("late\n")],
+      ignores_signals: true,
+    })
+
+    expect run_command("run --timeout 1s a send")
+      == CommandResult { exit_code: 122, stdout: "late\n", stderr: timed_out_note }
+    expect run_command("show --output a").stdout == "late\n"
+    expect run_command("run a send") == unknown
+  })
+}
+
+test "a command that ignores SIGTERM is killed 5 seconds later" {
+  with_once(() => {
+    Exec.register_once("send", Script { steps: [:sleep(1h)], ignores_signals: true })
+    runner = start_command("run -n --timeout 1s a send")
+    wait(5900ms)
+    expect Exec.signals == [:term] and listed() == ["a | running | 1 | send"]
+    expect runner.wait_for_exit(200ms) == 122 and Exec.signals == [:term, :kill]
+    expect shown("a") == ["started", "timed out"]
+  })
+}
+
+test "a duplicate's time limit doesn't cut short the attempt that it follows" {
+  with_once(() => {
+    _ = start_command("run -n a send")
+    wait(100ms)
+    expect run_command("run --timeout 1ms a send") == sent and Exec.signals == []
+  })
+}
+
+test "a time limit has to be above zero" {
+  with_once(() => {
+    expect run_command("run --timeout={each("0s", "-1s", "soon")} a send").exit_code == 2
+    expect Exec.calls == []
+  })
+}
+
+test "whatever fails, a command that outlasts its limit never completes" {
+  set_time_limit(120s)
+  with_once(() => {
+    Exec.register("post", Script { steps: [:sleep(3s), :stdout("late\n")], ignores_signals: true })
+    _ = simulate(() => run_command("run -n --timeout 1s a post"))
+    wait(10s)
+    power_loss()
+    if not Exec.calls.is_empty() { expect run_command("run a post") == unknown }
+  })
+}

@@ -16,7 +16,7 @@ pub Statuses is Shown {
 }
 
 pub Statuses is FromText {
-  misfit = "numbers or ranges from 1 to 255 between commas, as in 7,22-28"
+  misfit = "has to be numbers or ranges from 1 to 255, such as 7,22-28"
 
   fn read(text: Str) -> Statuses? {
     var spans = List<Span>()

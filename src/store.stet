@@ -6,8 +6,8 @@
 //   ID.output            An attempt's recorded output.
 //   ID.lock              Locked for as long as that attempt's runner or command is alive. The
 //                        runner alone also locks its first byte, which is a separate kind of lock.
-//   ID.exited-with-N     Empty. It says why that attempt's runner left it in doubt. That's no outcome,
-//                        and only `show` goes by it, so it isn't an entry.
+//   ID.exited-with-N,    Empty. Says why that attempt's runner left it in doubt. That's no outcome,
+//   ID.timed-out         and only `show` goes by it, so it isn't an entry.
 //
 // Whoever uses a folder holds a shared lock on it, and whoever retires it holds an exclusive one.
 // An empty NAME.set-aside beside a folder keeps everyone out for good, even if the folder goes.
@@ -350,6 +350,7 @@ pub fn Slot.save_doubt(self, attempt_id: Str, doubt: Doubt) {
 
   ending = match doubt {
     :exited(status) => "exited-with-{status}"
+    :timed_out => "timed-out"
   }
 
   _ = io.create_new("{@path}/{attempt_id}.{ending}", replacing: none)
@@ -359,6 +360,7 @@ pub fn Slot.save_doubt(self, attempt_id: Str, doubt: Doubt) {
 // Returns the attempt's id and the doubt that a file stands for.
 fn doubt_in(name: Str) -> (Text, Doubt)? {
   (attempt_id, some(ending)) = name.cut('.') else return none
+  if ending == "timed-out" { return (attempt_id, :timed_out) }
   status = try (try ending.strip_prefix("exited-with-")).to_int()
   (attempt_id, :exited(try u8.of(status)))
 }

@@ -88,6 +88,14 @@ pub fn find(attempt_id: Str, last_found: Int? = none) -> Int? {
   census().survivor_of(attempt_id)
 }
 
+// Signals each of the attempt's processes that can be found. Any other leaves it stranded.
+pub fn signal_all(attempt_id: Str, signal: unix.SignalKind) {
+  found = census() catch _ { return }
+  for marks in found.running {
+    if marks.pid > 1 and marks.are_of(attempt_id) { _ = ProcessControl.signal(marks.pid, signal) }
+  }
+}
+
 // Returns none if the process has ended. That's asked last, since it loses its marks as it does.
 fn marks_of(pid: Int) -> Marks? {
   marks = Marks {

@@ -40,7 +40,8 @@ None.
   with `--check`, so that one call never prints output from two attempts. Call it again.
 - Several duplicates may run the check at once. The first verdict counts. A check gets no input, and
   writes to its caller's standard error. Its only time limit is that caller's `--timeout`, at which it
-  gets SIGTERM, and SIGKILL a second later.
+  gets SIGTERM, and SIGKILL a second later. If it has exited, but left its output open, what it left gets
+  SIGKILL at once. To find those, a check with a limit gets an id of its own in `ONCE_ATTEMPTS`.
 - A saved check's folder is kept as a path with its links resolved. If the folder has no path, as when
   it has been removed, the command still runs, and that check never gives a verdict.
 - `check --all` only deals with the attempts that it first listed. It passes over one that's settled

@@ -55,7 +55,8 @@ type Action =
   | run(key: Key, command: cli.Rest, Run)  // run a command, or replay its result to a duplicate
   | list(Listing)  // print each request's key, state, attempt number, time and command
   | show(key: Key, Show)  // print a request's history
-  | check(key: Key, line: Text)  // settle an unknown request with a check, and print the verdict
+  // settle an unknown request with a check, and print the verdict
+  | check(key: Key, line: Text, Checking)
   | settle(key: Key, Settle)  // settle an unknown request by hand, as "happened" or "no-effect"
   // discard a finished request's output, and refuse its key from now on
   | retire(key: Key?, Retire)
@@ -67,7 +68,7 @@ data Run {
   check: Text?,  // a shell line that prints "happened" or "no-effect" for an interrupted attempt
   no_input: Bool,  // leave standard input unread, and give the command none
   unknown_on: List<Statuses>,  // exit statuses that leave the outcome unknown, such as 7,22-28
-  timeout: TimeLimit?,  // stop the command after this long, and leave the outcome unknown
+  timeout: TimeLimit?,  // stop the command or a check after this long, as having no outcome
 }
 
 Run is cli.Cli {
@@ -82,6 +83,10 @@ data Listing {
 
 data Show {
   output: Bool,  // print what its latest attempt recorded instead, even if that's incomplete
+}
+
+data Checking {
+  timeout: TimeLimit?,  // stop a check after this long, as having no verdict
 }
 
 data Settle {
@@ -172,8 +177,9 @@ fn open_key(root: Path, key: Str) -> store.Slot {
   store.open(root, store.name_of(key)) else fail Problem.no_such_key
 }
 
-fn check_request(slot: store.Slot, line: Str) {
-  settled = settle.by_check(slot, settle.unknown_request(slot), line) else fail Problem.not_unknown
+fn check_request(slot: store.Slot, line: Str, timeout: Duration) {
+  known = settle.unknown_request(slot)
+  settled = settle.by_check(slot, known, line, timeout) else fail Problem.not_unknown
   io.write_stdout(
     if settled.latest() is some(:no_effect(_)) { "no-effect\n" } else { "happened\n" }
   )
@@ -205,7 +211,8 @@ fn dispatch() -> u8 {
       slot = open_key(root, key)
       if options.output { inspect.show_output(slot) } else { inspect.show(slot) }
     }
-    :check(key, line) => check_request(open_key(root, key), line)
+    :check(key, line, options) =>
+      check_request(open_key(root, key), line, options.timeout else forever)
     :settle(key, options) => settle_request(open_key(root, key), options)
     :retire(key, options) if options.damaged => {
       if key is not none or options.older_than is not none or options.forget {

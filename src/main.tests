@@ -1093,8 +1093,10 @@ test "a duplicate's time limit doesn't cut short the attempt that it follows" {
 }
 
 test "a time limit has to be above zero" {
+  limit = each("0s", "-1s", "soon")
   with_once(() => {
-    expect run_command("run --timeout={each("0s", "-1s", "soon")} a send").exit_code == 2
+    expect run_command("run --timeout={limit} a send").exit_code == 2
+    expect run_command("check --timeout={limit} a absent").exit_code == 2
     expect Exec.calls == []
   })
 }
@@ -1107,5 +1109,23 @@ test "whatever fails, a command that outlasts its limit never completes" {
     wait(10s)
     power_loss()
     if not Exec.calls.is_empty() { expect run_command("run a post") == unknown }
+  })
+}
+
+test "a check that outlasts its limit is stopped, and gives no verdict" {
+  line = each("check --timeout 1s a slow", "run -n --timeout 1s --check slow a send")
+  with_once(() => {
+    interrupt("a")
+    caller = start_command(line)
+    expect caller.wait_for_exit(1500ms) == 122 and caller.stdout() == ""
+    wait(2m)
+    expect run_command("run a send") == unknown and times_sent() == 1
+  })
+}
+
+test "a check and the attempt that follows it each get the whole time limit" {
+  with_once(() => {
+    interrupt("a")
+    expect start_command("run -n --timeout 60500ms --check slow a send").wait_for_exit(2m) == 3
   })
 }

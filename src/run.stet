@@ -26,7 +26,7 @@ pub fn answer(slot: Slot, request: Request, given: Input, check: Text?, terms: T
   claim before command.execute(_, _, used, _, _) { identical(used, terms) }
 
   // A check only runs when the key was last seen to be unknown, and not running or stranded.
-  claim before settle.by_check(_, checked, _) {
+  claim before settle.by_check(_, checked, _, _) {
     last Slot.look returned seen and seen.state is :unknown and identical(seen.history, checked)
   }
 
@@ -35,7 +35,7 @@ pub fn answer(slot: Slot, request: Request, given: Input, check: Text?, terms: T
     last Slot.look returned seen and seen.history.is_for(request)
   }
 
-  claim before settle.by_check(_, checked, _) { checked.is_for(request) }
+  claim before settle.by_check(_, checked, _, _) { checked.is_for(request) }
   claim if succeeds {
     last Slot.look returned seen and seen.history.is_for(request)
   }
@@ -92,7 +92,7 @@ pub fn answer(slot: Slot, request: Request, given: Input, check: Text?, terms: T
         return status
       }
       some(:started(attempt)) => if view.state is :unknown {
-        _ = settle.by_check(slot, known, check else fail Problem.unknown)
+        _ = settle.by_check(slot, known, check else fail Problem.unknown, terms.timeout)
       } else if survivors.is_within(attempt.id) {
         fail Problem.own_attempt
       } else if follow(slot, known, attempt) is some(status) {

@@ -1,8 +1,10 @@
 // Settles an attempt whose outcome is unknown, by a check or on an operator's word.
+import codec
 import exec
 import ./history { Event, History, Substitute }
 import ./problem { Problem }
 import ./store { Slot }
+import ./survivors
 
 pub type Verdict = happened(output: List<u8>) | no_effect
 
@@ -19,27 +21,35 @@ pub fn verdict_of(status: exec.ExitStatus, printed: [u8]) -> Verdict? {
   :happened(copy try printed.strip_prefix("happened\n"))
 }
 
-// Runs a shell line that knows whether the key's effect happened. Returns none if it can't tell.
-fn ask(check: Str, key: Str) -> Verdict? {
+// Runs a shell line that knows whether the key's effect happened. Returns none if it can't tell, or
+// runs out of time.
+fn ask(check: Str, key: Str, timeout: Duration) -> Verdict? {
   claim if result is not none {
     last exec.run returned ran and result == verdict_of(ran.status, ran.unchecked_output)
   }
 
   // It's the caller's line that runs, and it's told which key to look for.
-  claim before exec.run(command: words, options: given) {
+  claim before exec.run(command: words, options: given, timeout: limit) {
     identical(words, exec.any_program("/bin/sh", ["-c", "--", check]))
-      and given.env.size == 1
+      and limit == timeout
+      and given.env.size >= 1
       and given.env[0].name == "ONCE_KEY"
       and given.env[0].value == key
+      and every other in given.env[1..] { other.name == "ONCE_ATTEMPTS" }
   }
 
-  options = exec.Start {
+  var options = exec.Start {
     error: :inherit,
     env: [exec.Variable { name: "ONCE_KEY", value: key }],
     group: :tree_until_exit,
   }
 
-  answer = exec.run(exec.any_program("/bin/sh", ["-c", "--", check]), options) catch _ {
+  // `exec.run` doesn't stop what the line has left behind, if that's all that keeps it waiting.
+  mark = if timeout < forever { some(codec.hex(Random.bytes(16))) } else { none }
+  if mark is some(id) { options.env.push(survivors.marking_variable(id)) }
+
+  answer = exec.run(exec.any_program("/bin/sh", ["-c", "--", check]), options, timeout) catch _ {
+    if mark is some(id) { survivors.signal_all(id, :kill) }
     return none
   }
 
@@ -48,7 +58,7 @@ fn ask(check: Str, key: Str) -> Verdict? {
 
 // Runs the check on the unknown attempt that `known` ends with, and saves its verdict. Returns none
 // if someone else settled that attempt meanwhile, which makes this verdict stale.
-pub fn by_check(slot: Slot, known: History, check: Str) -> History? {
+pub fn by_check(slot: Slot, known: History, check: Str, timeout: Duration) -> History? {
   proved require known.latest() is some(:started(_))
 
   // "No effect" is only saved if the check said so, and only for the attempt that it was run for.
@@ -66,12 +76,12 @@ pub fn by_check(slot: Slot, known: History, check: Str) -> History? {
     }
   }
 
-  claim before ask(line, key) {
-    line == check and known.request() is some(asked) and asked.key == key
+  claim before ask(line, key, limit) {
+    line == check and limit == timeout and known.request() is some(asked) and asked.key == key
   }
 
   request = known.request() else panic("a history begins with a start")
-  event: Event = match ask(check, request.key) {
+  event: Event = match ask(check, request.key, timeout) {
     some(:happened(output)) => :happened(:check(check), Substitute { exit_status: 0, output })
     some(:no_effect) => :no_effect(:check(check))
     none => fail Problem.no_verdict

@@ -444,6 +444,19 @@ def test_a_time_limit_stops_all_of_an_attempts_processes():
         run.result()
 
 
+def test_a_check_that_runs_out_of_time_is_stopped_and_gives_no_verdict():
+    assert once("run", "--unknown-on", "7", "slow-check", "sh", "-c", "exit 7")[0] == 122
+    for line in (
+        "trap 'echo no-effect; exit 0' TERM; sleep 60 & wait",
+        "trap '' TERM; echo no-effect; sleep 60",
+        "setsid sleep 60 & echo no-effect",
+    ):
+        # This also waits for the errors to close, which all of the check's processes have open.
+        began = time.monotonic()
+        assert once("check", "--timeout", "0.5s", "slow-check", line)[:2] == (122, b""), line
+        assert time.monotonic() - began < 10 and states()["slow-check"] == ("unknown", "1"), line
+
+
 def test_killing_runners_at_random_never_repeats_an_effect():
     line = "sleep 0.01; echo $ONCE_KEY >> ledger; sleep 0.01"
     check = "if grep -qx $ONCE_KEY ledger; then echo happened; else echo no-effect; fi"

@@ -14,30 +14,7 @@ from itertools import product
 from pathlib import Path
 from threading import Lock
 
-os.environ["ONCE_DIR"] = os.path.abspath("keys")
-PIPE = subprocess.PIPE
-
-
-def start(*words):
-    return subprocess.Popen(
-        [os.environ["PROGRAM"], *words], stdin=subprocess.DEVNULL, stdout=PIPE, stderr=PIPE
-    )
-
-
-def finish(process):
-    output, errors = process.communicate(timeout=60)
-    return process.returncode, output, errors
-
-
-def once(*words):
-    return finish(start(*words))
-
-
-def wait_until(condition):
-    deadline = time.monotonic() + 60
-    while not condition():
-        assert time.monotonic() < deadline, "timed out"
-        time.sleep(0.02)
+from calls import PIPE, finish, once, run_tests, start, states, wait_until
 
 
 def wait_for(name):
@@ -260,12 +237,6 @@ with open("orders", "a") as orders: orders.write("moving\\n")
     assert Path("orders").read_text().split().count("moving") == 1
 
 
-def states(*options):
-    """Returns each listed key's state and attempt number."""
-    rows = [line.split("\t") for line in once("list", *options)[1].decode().splitlines()]
-    return {row[0]: (row[1], row[2]) for row in rows}
-
-
 def time_out(key, line):
     """Has `timeout` kill a runner whose command has exited, but left its output open."""
     words = ["timeout", "1", os.environ["PROGRAM"], "run", "-n", key, "sh", "-c", line]
@@ -386,77 +357,6 @@ def test_a_duplicate_only_waits_without_limit_for_an_attempt_that_its_runner_hol
         case.result()
 
 
-# Prints its name for each SIGTERM, and carries on.
-STUBBORN = """
-import os, signal, sys, time
-signal.signal(signal.SIGTERM, lambda *_: os.write(1, sys.argv[1].encode() + b"\\n"))
-time.sleep(60)
-"""
-
-
-def expect_timeout(key, line, output, seconds):
-    """The call has a limit of 2 s, and takes about this many seconds."""
-    began = time.monotonic()
-    code, printed, errors = once("run", "--timeout", "2s", key, "sh", "-c", line)
-    assert seconds <= time.monotonic() - began < seconds + 3, key
-    assert (code, sorted(printed.split())) == (122, output) and b"timed out" in errors, key
-    assert states()[key] == ("unknown", "1") and b"timed out" in once("show", key)[1], key
-
-
-def expect_timeout_with_output_held_open(key):
-    line = f"echo $$ > {key}-new; mv {key}-new {key}-pid; sleep 60"
-    runner = start("run", "--timeout", "2s", key, "sh", "-c", line)
-    wait_until(Path(f"{key}-pid").exists)
-    with open(f"/proc/{int(Path(f'{key}-pid').read_text())}/fd/1", "w"):
-        assert runner.wait(12) == 122 and states()[key] == ("unknown", "1")
-
-
-def expect_timeout_with_stalled_reader(key, stream):
-    line = f"trap '' TERM; touch {key}; head -c 3000000 /dev/zero >&{stream}; sleep 60"
-    runner = start("run", "--timeout", "2s", key, "sh", "-c", line)
-    wait_until(Path(key).exists)
-    began = time.monotonic()
-    wait_until(lambda: states()[key] == ("unknown", "1"))
-    assert time.monotonic() - began < 12 and b"timed out" in once("show", key)[1], key
-    result = finish(runner)
-    assert result[0] == 122 and result[stream].startswith(bytes(3000000)), key
-
-
-def test_a_time_limit_stops_all_of_an_attempts_processes():
-    Path("stubborn.py").write_text(STUBBORN)
-    helpers = f"{sys.executable} stubborn.py near & setsid {sys.executable} stubborn.py far &"
-    quiet = "(trap '' TERM; exec sleep 60) > /dev/null 2>&1 &"
-    cases = [
-        ("obeys", "trap 'echo stopping; exit 0' TERM; sleep 60 & wait", [b"stopping"], 2),
-        ("ignores", 'trap "" TERM; sleep 60', [], 7),
-        ("closes", "exec >&- 2>&-; sleep 60", [], 2),
-        ("is-paused", "trap : TERM; kill -STOP $$", [], 7),
-        ("has-helpers", f"{helpers} wait", [b"far", b"near"], 7),
-        ("leaves-helpers", helpers, [b"far", b"near"], 7),
-        ("leaves-one", "sleep 60 &", [], 2),
-        ("leaves-quiet-one", f"{quiet} sleep 60 &", [], 7),
-    ]
-    with ThreadPoolExecutor(len(cases) + 3) as pool:
-        runs = [pool.submit(expect_timeout, *case) for case in cases]
-        runs.append(pool.submit(expect_timeout_with_output_held_open, "held"))
-        runs += [pool.submit(expect_timeout_with_stalled_reader, f"unread-{n}", n) for n in (1, 2)]
-    for run in runs:
-        run.result()
-
-
-def test_a_check_that_runs_out_of_time_is_stopped_and_gives_no_verdict():
-    assert once("run", "--unknown-on", "7", "slow-check", "sh", "-c", "exit 7")[0] == 122
-    for line in (
-        "trap 'echo no-effect; exit 0' TERM; sleep 60 & wait",
-        "trap '' TERM; echo no-effect; sleep 60",
-        "setsid sleep 60 & echo no-effect",
-    ):
-        # This also waits for the errors to close, which all of the check's processes have open.
-        began = time.monotonic()
-        assert once("check", "--timeout", "0.5s", "slow-check", line)[:2] == (122, b""), line
-        assert time.monotonic() - began < 10 and states()["slow-check"] == ("unknown", "1"), line
-
-
 def test_killing_runners_at_random_never_repeats_an_effect():
     line = "sleep 0.01; echo $ONCE_KEY >> ledger; sleep 0.01"
     check = "if grep -qx $ONCE_KEY ledger; then echo happened; else echo no-effect; fi"
@@ -520,7 +420,4 @@ def test_a_server_that_the_command_leaves_behind_runs_on():
     wait_until(Path("stopped").exists)
 
 
-for name, test in list(globals().items()):
-    if name.startswith("test_"):
-        print(name, flush=True)
-        test()
+run_tests(globals())

@@ -4,8 +4,11 @@ import json { Json }
 // What a caller asks for. Two calls are duplicates if these are equal.
 pub data Request { key: Text, command: List<Text>, input_digest: Text }
 
+// The check of the call that started an attempt, and that call's working folder, if it had a path.
+pub data SavedCheck { line: Text, folder: Text? }
+
 // One try at running the command. `id` names its files.
-pub data Attempt { request: Request, id: Text }
+pub data Attempt { request: Request, id: Text, check: SavedCheck? = none }
 
 // Identifies the exact bytes of a recording.
 pub data Seal { size: Size, digest: Text }

@@ -4,7 +4,7 @@ import printf
 import shlex
 import system
 import time
-import ./history { Event, History, Witness }
+import ./history { Attempt, Doubt, Event, History, Witness }
 import ./playback { Playback }
 import ./problem { Problem }
 import ./store { Slot, State, View }
@@ -73,9 +73,7 @@ pub fn show(slot: Slot) {
   doubts = slot.doubts()
   for entry in view.history.entries {
     text.add("{time_text(entry.at)}  {describe(entry.event)}\n")
-    if entry.event is :started(attempt) and doubts.get(attempt.id) is some(doubt) {
-      text.add("  {doubt.description()}\n")
-    }
+    if entry.event is :started(attempt) { text.add(details(attempt, doubts.get(attempt.id))) }
   }
 
   io.write_stdout(text)
@@ -102,6 +100,18 @@ fn describe(event: Event) -> Text {
     :no_effect(witness) => "had no effect, says {witness_text(witness)}"
     :retired => "retired"
   }
+}
+
+// Returns the lines that go below an attempt's start.
+fn details(attempt: Attempt, doubt: Doubt?) -> Text {
+  var text = ""
+  if attempt.check is some(check) {
+    text.add("  check   {printable(check.line)}\n")
+    text.add("  folder  {printable(check.folder else "not known")}\n")
+  }
+
+  if doubt is some(reason) { text.add("  {reason.description()}\n") }
+  text
 }
 
 fn witness_text(witness: Witness) -> Text {

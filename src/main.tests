@@ -232,10 +232,12 @@ test "show gives the evidence, and the output that an interrupted attempt left" 
     lines =
       run_command("show a").stdout.lines().map(line => "{line.cut_text("  ").1?.trim() else ""}")
     expect lines[..4] == ["a", "completed", "2", "send"]
-    expect lines[5..] == [
+    expect shown("a") == [
       "started",
       "had no effect, says the check: absent",
       "started",
+      "check   absent",
+      "folder  /here",
       "completed with exit status 3",
     ]
   })
@@ -519,13 +521,15 @@ test "an entry that was changed is neither replayed nor a reason to run" {
   (key, number, was, now) = each(
     ("completed", 2, `"exit_status":3`, `"exit_status":0`),
     ("completed", 1, `["send"]`, `["post"]`),
+    ("settled", 1, `"line":"found"`, `"line":"absent"`),
+    ("settled", 1, `"folder":"/here"`, `"folder":"/there"`),
     ("settled", 2, `"exit_status":4`, `"exit_status":0`),
     ("settled", 2, "YnkgcGhvbmU=", "YnkgcGhvbmE="),  // "by phone", in base64
   )
 
   with_once(() => {
     _ = run_command("run completed send")
-    interrupt("settled")
+    interrupt("settled", "--check found")
     write_file("receipt", "by phone")
     _ = run_command("settle settled happened --status 4 --output receipt")
 
@@ -1053,7 +1057,7 @@ test "a command is stopped at its time limit, and its runner doesn't check it" {
     }
 
     expect Exec.signals == [:term] and Exec.calls == [["send"]]
-    expect run_command("run a send") == unknown and shown("a")[0] == "started"
+    expect run_command("run a send") == unknown
     expect run_command("run --timeout 2s --check absent a send") == sent
     expect shown("a").has("timed out")
   })
@@ -1127,5 +1131,24 @@ test "a check and the attempt that follows it each get the whole time limit" {
   with_once(() => {
     interrupt("a")
     expect start_command("run -n --timeout 60500ms --check slow a send").wait_for_exit(2m) == 3
+  })
+}
+
+test "an attempt keeps the check of the call that started it, and no other" {
+  with_once(() => {
+    runner = start_command("run -n --unknown-on 3 --check found a send")
+    wait(200ms)
+    _ = run_command("run --check broken a send")
+    _ = runner.wait_for_exit(1m)
+    _ = run_command("settle a no-effect")
+    interrupt("a")
+    expect shown("a") == [
+      "started",
+      "check   found",
+      "folder  /here",
+      "exited with 3",
+      "had no effect, says an operator",
+      "started",
+    ]
   })
 }

@@ -1,7 +1,7 @@
 // Answers one request: runs it, follows whoever is running it, or replays its result.
 import io
 import ./command { Ending, Terms }
-import ./history { Attempt, Completion, Event, History, Request, Seal }
+import ./history { Attempt, Completion, Event, History, Request, SavedCheck, Seal }
 import ./input { Input }
 import ./playback { Playback }
 import ./problem { Problem }
@@ -24,6 +24,11 @@ pub fn answer(slot: Slot, request: Request, given: Input, check: Text?, terms: T
 
   // An attempt that this call starts runs on this call's terms.
   claim before command.execute(_, _, used, _, _) { identical(used, terms) }
+
+  // It's saved with this call's check, and no earlier attempt's.
+  claim before Slot.append(_, _, event) {
+    if event is :started(attempt) { attempt.check?.line == check }
+  }
 
   // A check only runs when the key was last seen to be unknown, and not running or stranded.
   claim before settle.by_check(_, checked, _, _) {
@@ -87,7 +92,7 @@ pub fn answer(slot: Slot, request: Request, given: Input, check: Text?, terms: T
     }
 
     match known.latest() {
-      none | some(:no_effect(_)) => if try_to_run(slot, known, request, given, terms)
+      none | some(:no_effect(_)) => if try_to_run(slot, known, request, given, check, terms)
           is some(status) {
         return status
       }
@@ -143,12 +148,19 @@ fn follow(slot: Slot, started: History, attempt: Attempt) -> u8? {
 }
 
 // Returns none if another caller took the key first.
-fn try_to_run(slot: Slot, known: History, request: Request, given: Input, terms: Terms) -> u8? {
+fn try_to_run(
+  slot: Slot,
+  known: History,
+  request: Request,
+  given: Input,
+  check: Text?,
+  terms: Terms,
+) -> u8? {
   proved require known.latest() is none | some(:no_effect(_)) and known.is_for(request)
   proved require request.input_digest == given.digest
 
   files = slot.prepare_attempt()
-  attempt = Attempt { request, id: files.id }
+  attempt = Attempt { request, id: files.id, check: check.map(line => check_here(line)) }
   var live = Playback.open(slot, attempt)
   started = slot.append(known, :started(attempt)) else {
     slot.abandon_attempt(files)
@@ -171,6 +183,17 @@ fn try_to_run(slot: Slot, known: History, request: Request, given: Input, terms:
     :doubtful(_, reason) | :cut_off(reason) =>
       problem.report(Problem.unknown.exit_code, "the outcome is unknown: {reason}")
   }
+}
+
+// A working folder that has no path, as when it's been removed, is no reason not to run the
+// command.
+fn check_here(line: Str) -> SavedCheck {
+  claim result.line == line
+  claim if result.folder is some(folder) {
+    last io.real_path(path) returned found and path.display() == "." and found == folder
+  }
+
+  SavedCheck { line, folder: some(io.real_path(".")) catch _ { none } }
 }
 
 // Runs the command, and adds its outcome to the history if that's known. Also returns the seal of

@@ -55,8 +55,8 @@ type Action =
   | run(key: Key, command: cli.Rest, Run)  // run a command, or replay its result to a duplicate
   | list(Listing)  // print each request's key, state, attempt number, time and command
   | show(key: Key, Show)  // print a request's history
-  // settle an unknown request with a check, and print the verdict
-  | check(key: Key, line: Text, Checking)
+  // settle an unknown request with a check, or else its saved one, and print the verdict
+  | check(key: Key, line: Text?, Checking)
   | settle(key: Key, Settle)  // settle an unknown request by hand, as "happened" or "no-effect"
   // discard a finished request's output, and refuse its key from now on
   | retire(key: Key?, Retire)
@@ -177,9 +177,13 @@ fn open_key(root: Path, key: Str) -> store.Slot {
   store.open(root, store.name_of(key)) else fail Problem.no_such_key
 }
 
-fn check_request(slot: store.Slot, line: Str, timeout: Duration) {
+fn check_request(slot: store.Slot, line: Text?, timeout: Duration) {
+  // It never runs a request's command.
+  claim never uses programs except [settle.ask]
+
+  check: settle.Check = if line is some(given) { :given(given) } else { :saved }
   known = settle.unknown_request(slot)
-  settled = settle.by_check(slot, known, line, timeout) else fail Problem.not_unknown
+  settled = settle.by_check(slot, known, check, timeout) else fail Problem.not_unknown
   io.write_stdout(
     if settled.latest() is some(:no_effect(_)) { "no-effect\n" } else { "happened\n" }
   )

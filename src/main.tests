@@ -1152,3 +1152,53 @@ test "an attempt keeps the check of the call that started it, and no other" {
     ]
   })
 }
+
+test "check with no line runs the saved one, which run never does" {
+  with_once(() => {
+    interrupt("a", "--check found")
+    expect run_command("run a send") == unknown and Exec.calls == [["send"]]
+    expect run_command("check a broken") == refusal(122, Problem.no_verdict.message)
+    expect run_command("check a") == CommandResult { stdout: "happened\n" }
+    expect run_command("run a send")
+      == CommandResult { stdout: "receipt 7\n", stderr: settled_note }
+    expect run_command("check a") == refusal(121, Problem.not_unknown.message) and times_sent() == 1
+  })
+}
+
+test "a saved check isn't used for a later attempt" {
+  with_once(() => {
+    interrupt("a", "--check absent")
+    expect run_command("check a") == CommandResult { stdout: "no-effect\n" }
+    interrupt("a")
+    expect run_command("check a") == refusal(121, Problem.no_saved_check.message)
+    expect listed() == ["a | unknown | 2 | send"] and Exec.calls.size == 3
+  })
+}
+
+test "a slow saved check's verdict isn't applied to a later attempt" {
+  with_once(() => {
+    interrupt("a", "--check slow")
+    slow = start_command("check a")
+    wait(1s)
+    interrupt("a", "--check absent")
+    expect slow.wait_for_exit(2m) == 121 and listed() == ["a | unknown | 2 | send"]
+  })
+}
+
+// As the release before saved checks wrote it, for `run -n --check found a sh -c 'kill -9 $$'`.
+const earlier_start =
+  `{"at":"2027-01-07T07:01:07.519541Z","event":{"started":{"request":{"key":"a",`
+    + `"command":["sh","-c","kill -9 $$"],`
+    + `"input_digest":"e3b0c44298fc1c149afbf4c8996fb92427ae41e4649b934ca495991b7852b855"},`
+    + `"id":"a448581ddc95dd99d5c5d7fbfbb00c31"}},`
+    + `"checksum":"7b29586fd37e6c77969a843aa0022306003a889214ce8f64713df513193c962f"}`
+
+test "an earlier release's attempt still opens, and has no saved check" {
+  with_once(() => {
+    write_file(entry_path("a", 1), earlier_start)
+    write_file("/keys/{store.name_of("a")}/a448581ddc95dd99d5c5d7fbfbb00c31.lock", "")
+    expect run_command("check a") == refusal(121, Problem.no_saved_check.message)
+    expect run_command("check a found") == CommandResult { stdout: "happened\n" }
+    expect shown("a") == ["started", "happened, with exit status 0, says the check: found"]
+  })
+}

@@ -35,6 +35,11 @@ pub fn answer(slot: Slot, request: Request, given: Input, check: Text?, terms: T
     last Slot.look returned seen and seen.state is :unknown and identical(seen.history, checked)
   }
 
+  // The check is this call's own, and never a saved one.
+  claim before settle.by_check(_, _, used, limit) {
+    used is :given(line) and check == line and limit == terms.timeout
+  }
+
   // Nothing is run, checked or printed for a request that differs from the key's first.
   claim before Playback.open(_, _) {
     last Slot.look returned seen and seen.history.is_for(request)
@@ -97,7 +102,7 @@ pub fn answer(slot: Slot, request: Request, given: Input, check: Text?, terms: T
         return status
       }
       some(:started(attempt)) => if view.state is :unknown {
-        _ = settle.by_check(slot, known, check else fail Problem.unknown, terms.timeout)
+        _ = settle.by_check(slot, known, :given(check else fail Problem.unknown), terms.timeout)
       } else if survivors.is_within(attempt.id) {
         fail Problem.own_attempt
       } else if follow(slot, known, attempt) is some(status) {

@@ -21,17 +21,30 @@ pub fn verdict_of(status: exec.ExitStatus, printed: [u8]) -> Verdict? {
   :happened(copy try printed.strip_prefix("happened\n"))
 }
 
+// Which check to run: a caller's line, in that caller's folder, or the one saved with the attempt.
+pub type Check = given(line: Text) | saved
+
+// Runs the line in $2, but only if it can enter the folder in $1. The shell does the entering,
+// since `exec.Start.folder` would need this program to be allowed to read every file.
+const in_folder = `cd -P -- "$1" && exec /bin/sh -c -- "$2"`
+
 // Runs a shell line that knows whether the key's effect happened. Returns none if it can't tell, or
 // runs out of time.
-fn ask(check: Str, key: Str, timeout: Duration) -> Verdict? {
+fn ask(check: Str, folder: Text?, key: Str, timeout: Duration) -> Verdict? {
   claim if result is not none {
     last exec.run returned ran and result == verdict_of(ran.status, ran.unchecked_output)
   }
 
-  // It's the caller's line that runs, and it's told which key to look for.
-  claim before exec.run(command: words, options: given, timeout: limit) {
-    identical(words, exec.any_program("/bin/sh", ["-c", "--", check]))
-      and limit == timeout
+  // It's that line that runs, in that folder, and it's told which key to look for.
+  claim before exec.run(command: words) {
+    identical(words, exec.any_program("/bin/sh", match folder {
+      some(path) => ["-c", "cd -P -- \"$1\" && exec /bin/sh -c -- \"$2\"", "sh", path, check]
+      none => ["-c", "--", check]
+    }))
+  }
+
+  claim before exec.run(options: given, timeout: limit) {
+    limit == timeout
       and given.env.size >= 1
       and given.env[0].name == "ONCE_KEY"
       and given.env[0].value == key
@@ -48,7 +61,12 @@ fn ask(check: Str, key: Str, timeout: Duration) -> Verdict? {
   mark = if timeout < forever { some(codec.hex(Random.bytes(16))) } else { none }
   if mark is some(id) { options.env.push(survivors.marking_variable(id)) }
 
-  answer = exec.run(exec.any_program("/bin/sh", ["-c", "--", check]), options, timeout) catch _ {
+  words: List<Text> = match folder {
+    some(path) => ["-c", in_folder, "sh", path, check]
+    none => ["-c", "--", check]
+  }
+
+  answer = exec.run(exec.any_program("/bin/sh", words), options, timeout) catch _ {
     if mark is some(id) { survivors.signal_all(id, :kill) }
     return none
   }
@@ -58,7 +76,7 @@ fn ask(check: Str, key: Str, timeout: Duration) -> Verdict? {
 
 // Runs the check on the unknown attempt that `known` ends with, and saves its verdict. Returns none
 // if someone else settled that attempt meanwhile, which makes this verdict stale.
-pub fn by_check(slot: Slot, known: History, check: Str, timeout: Duration) -> History? {
+pub fn by_check(slot: Slot, known: History, check: Check, timeout: Duration) -> History? {
   proved require known.latest() is some(:started(_))
 
   // "No effect" is only saved if the check said so, and only for the attempt that it was run for.
@@ -76,14 +94,35 @@ pub fn by_check(slot: Slot, known: History, check: Str, timeout: Duration) -> Hi
     }
   }
 
-  claim before ask(line, key, limit) {
-    line == check and limit == timeout and known.request() is some(asked) and asked.key == key
+  claim before ask(_, _, key, limit) {
+    limit == timeout and known.request() is some(asked) and asked.key == key
+  }
+
+  // A saved check is that very attempt's, and only runs in the folder that was saved with it.
+  claim before ask(line, folder, _, _) {
+    match check {
+      :given(own) => line == own and folder is none
+      :saved => known.latest() is some(:started(attempt))
+        and attempt.check is some(saved)
+        and line == saved.line
+        and folder is not none
+        and folder == saved.folder
+    }
   }
 
   request = known.request() else panic("a history begins with a start")
-  event: Event = match ask(check, request.key, timeout) {
-    some(:happened(output)) => :happened(:check(check), Substitute { exit_status: 0, output })
-    some(:no_effect) => :no_effect(:check(check))
+  (line, folder): (Text, Text?) = match check {
+    :given(own) => (own, none)
+    :saved => {
+      some(:started(attempt)) = known.latest() else panic("the caller proves that it's a start")
+      saved = attempt.check else fail Problem.no_saved_check
+      (saved.line, some(saved.folder else fail Problem.no_verdict))
+    }
+  }
+
+  event: Event = match ask(line, folder, request.key, timeout) {
+    some(:happened(output)) => :happened(:check(line), Substitute { exit_status: 0, output })
+    some(:no_effect) => :no_effect(:check(line))
     none => fail Problem.no_verdict
   }
 

@@ -96,6 +96,44 @@ rm -r "keys/$name"
 expect_exit 121 run junk sh -c 'echo ran >> effects'
 grep -q "keys/$name" err || fail "the folder isn't named: $(cat err)"
 
+# A saved check runs in the folder that its attempt was started in, whatever that's called. A line
+# that's given runs in its caller's.
+top=$PWD
+booked='if [ -e booked ]; then echo happened; else echo no-effect; fi'
+start_in() { (cd "./$1" && expect_exit 122 run -n --unknown-on 28 --check "$booked" "$2" sh -c 'exit 28'); }
+number=0
+for folder in x "$(printf -- '-$(a) "b\377\n.')"; do
+  number=$((number + 1))
+  mkdir "./$folder" && touch "./$folder/booked"
+  start_in "$folder" "saved-$number"
+  expect_exit 0 check "saved-$number"
+  expect_file out happened
+done
+start_in x given
+expect_exit 0 check given "$booked"
+expect_file out no-effect
+
+# A link that has since been pointed elsewhere doesn't move the check.
+ln -s x link && start_in link linked && rm link && mkdir y && ln -s y link
+expect_exit 0 check linked
+expect_file out happened
+
+# Without its folder, it gives no verdict. So it is if the folder had gone before the command ran.
+start_in x f
+rm -r x
+mkdir gone
+code=0
+(cd gone && rmdir ../gone && exec "$PROGRAM" run -n --unknown-on 28 --check "$booked" homeless \
+  sh -c "echo ran > '$top/homeless'; exit 28") 2> err || code=$?
+[ "$code" = 122 ] || fail "in a removed folder, the status is $code: $(cat err)"
+expect_file homeless ran
+for key in f homeless; do
+  expect_exit 122 check "$key"
+  expect_file out ""
+  expect_exit 0 show "$key"
+  grep -q '^state  *unknown' out || fail "$key was settled"
+done
+
 # The records go in --dir, $ONCE_DIR, $XDG_STATE_HOME or $HOME, whichever comes first.
 expect_exit 0 --dir option run place true
 unset ONCE_DIR XDG_STATE_HOME

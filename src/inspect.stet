@@ -10,16 +10,26 @@ import ./problem { Problem }
 import ./store { Slot, State, View }
 import ./survivors
 
-// Prints a line for each request, oldest first. Returns false if some couldn't be read.
+// A request as it was listed, with its latest attempt.
+pub data Row { since: Moment, line: Text, key: Text, attempt_id: Text }
+
+// Prints a line for each request. Returns false if some couldn't be read.
 pub fn list(root: Path, only_unknown: Bool) -> Bool {
-  var rows = List<(Moment, Text)>(), unlocked = List<(Text, View)>()
+  (found, is_whole) = rows(root, only_unknown)
+  for request in found { io.write_stdout(request.line) }
+  is_whole
+}
+
+// Returns the requests, oldest first, and whether all of them could be read.
+pub fn rows(root: Path, only_unknown: Bool) -> (List<Row>, Bool) {
+  var found = List<Row>(), unlocked = List<(Text, View)>()
   is_whole = store.each_name(root, name => {
     slot = store.open(root, name) else return
     view = slot.look_by_lock()
     if view.unknown_attempt() is some(attempt) {
       unlocked.push((attempt.id, view))
     } else if view.state is :stranded or view.state is not :unused and not only_unknown {
-      rows.push(row(view))
+      found.push(row(view))
     }
   })
 
@@ -28,19 +38,18 @@ pub fn list(root: Path, only_unknown: Bool) -> Bool {
     census = survivors.census()
     for (attempt_id, view) in unlocked {
       state: State = if census.survivor_of(attempt_id) is none { :unknown } else { :stranded }
-      rows.push(row(View { ..view, state }))
+      found.push(row(View { ..view, state }))
     }
   }
 
-  rows.sort()
-  for (_, line) in rows { io.write_stdout(line) }
-  is_whole
+  found.sort_by(request => (request.since, request.line[..]))
+  (found, is_whole)
 }
 
-// Returns a request's line, after the time to sort it by.
-fn row(view: View) -> (Moment, Text) {
+fn row(view: View) -> Row {
   since = view.history.entries.last()?.at else panic("the key has been used")
-  request = view.history.request() else panic("a history begins with a start")
+  attempt = view.history.latest_attempt() else panic("a history begins with a start")
+  request = attempt.request
   cells = [
     key_text(request.key),
     state_name(view.state),
@@ -49,7 +58,7 @@ fn row(view: View) -> (Moment, Text) {
     command_text(request.command),
   ]
 
-  (since, "{cells.join("\t")}\n")
+  Row { since, line: "{cells.join("\t")}\n", key: request.key, attempt_id: attempt.id }
 }
 
 // Prints a request and all that has happened to it.

@@ -3,6 +3,7 @@ import cli
 import io
 import settings
 import system
+import ./checks
 import ./command { Terms }
 import ./history { Request, Substitute }
 import ./input
@@ -56,7 +57,7 @@ type Action =
   | list(Listing)  // print each request's key, state, attempt number, time and command
   | show(key: Key, Show)  // print a request's history
   // settle an unknown request with a check, or else its saved one, and print the verdict
-  | check(key: Key, line: Text?, Checking)
+  | check(key: Key?, line: Text?, Checking)
   | settle(key: Key, Settle)  // settle an unknown request by hand, as "happened" or "no-effect"
   // discard a finished request's output, and refuse its key from now on
   | retire(key: Key?, Retire)
@@ -86,6 +87,7 @@ data Show {
 }
 
 data Checking {
+  all: Bool,            // in place of one key, run the saved check of each unknown request
   timeout: TimeLimit?,  // stop a check after this long, as having no verdict
 }
 
@@ -177,18 +179,6 @@ fn open_key(root: Path, key: Str) -> store.Slot {
   store.open(root, store.name_of(key)) else fail Problem.no_such_key
 }
 
-fn check_request(slot: store.Slot, line: Text?, timeout: Duration) {
-  // It never runs a request's command.
-  claim never uses programs except [settle.ask]
-
-  check: settle.Check = if line is some(given) { :given(given) } else { :saved }
-  known = settle.unknown_request(slot)
-  settled = settle.by_check(slot, known, check, timeout) else fail Problem.not_unknown
-  io.write_stdout(
-    if settled.latest() is some(:no_effect(_)) { "no-effect\n" } else { "happened\n" }
-  )
-}
-
 fn settle_request(slot: store.Slot, options: Settle) {
   claim before settle.by_hand(_, attempt, given) {
     attempt == options.attempt and (given is none) == (options.finding is :no_effect)
@@ -215,8 +205,13 @@ fn dispatch() -> u8 {
       slot = open_key(root, key)
       if options.output { inspect.show_output(slot) } else { inspect.show(slot) }
     }
-    :check(key, line, options) =>
-      check_request(open_key(root, key), line, options.timeout else forever)
+    :check(key, line, options) => match (key, options.all) {
+      (some(named), false) => checks.one(open_key(root, named), line, options.timeout else forever)
+      (none, true) => if not checks.all(root, options.timeout else forever) {
+        return problem.broken_exit_code
+      }
+      else => fail cli.invalid("once", "check needs either a key or --all")
+    }
     :settle(key, options) => settle_request(open_key(root, key), options)
     :retire(key, options) if options.damaged => {
       if key is not none or options.older_than is not none or options.forget {

@@ -1202,3 +1202,107 @@ test "an earlier release's attempt still opens, and has no saved check" {
     expect shown("a") == ["started", "happened, with exit status 0, says the check: found"]
   })
 }
+
+const some_unknown = refusal(122, Problem.some_unknown.message)
+
+test "check --all reports on each unknown or stranded request, in the order of the list" {
+  with_once(() => {
+    expect run_command("check --all") == done
+    _ = run_command("run --check absent completed send")
+    interrupt("'z\t'", "--check found")
+    interrupt("y", "--check broken")
+    interrupt("x")
+    interrupt("w", "--check absent")
+    interrupt("v", "--check absent")
+    leave_survivor()
+    runner = start_command("run -n --check absent busy send")
+    wait(100ms)
+    runner.signal(:stop)
+    checker = start_command("check --all")
+    expect checker.wait_for_exit(1s) == 122 and checker.stderr() == some_unknown.stderr
+    expect checker.stdout()
+      == "$'z\\011'\thappened\ny\tno-verdict\nx\tno-check\nw\tno-effect\nv\tstranded\n"
+    expect Exec.calls.count(words => words[0] == "/bin/sh") == 3
+    expect listed("--unknown")
+      == ["y | unknown | 1 | send", "x | unknown | 1 | send", "v | stranded | 1 | send"]
+  })
+}
+
+test "check takes either a key or --all" {
+  with_once(() => {
+    interrupt("a", "--check absent")
+    expect run_command("check {each("", "--all a", "a absent --all", "--timeout 1s")}").exit_code
+      == 2
+    expect run_command("check --all") == CommandResult { stdout: "a\tno-effect\n" }
+  })
+}
+
+test "check --all gives each check the time limit to itself" {
+  with_once(() => {
+    interrupt("a", "--check slow")
+    interrupt("b", "--check absent")
+    checker = start_command("check --all --timeout 1s")
+    expect checker.wait_for_exit(1500ms) == 122
+    expect checker.stdout() == "a\tno-verdict\nb\tno-effect\n"
+  })
+}
+
+test "check --all passes over what others settle meanwhile, whatever follows that" {
+  options = each("", "--timeout 50s")  // With the limit, the first check gives no verdict.
+  with_once(() => {
+    interrupt("checking", "--check slow")
+    for key in ["settled", "again", "forgotten", "left"] { interrupt(key, "--check found") }
+    checker = start_command("check --all {options}")
+    wait(1s)
+    for key in ["checking", "settled", "again", "forgotten"] {
+      expect run_command("settle {key} no-effect") == done
+    }
+
+    interrupt("again", "--check found")
+    _ = run_command("retire --forget forgotten")
+    expect checker.wait_for_exit(2m) == 0 and checker.stdout() == "left\thappened\n"
+    expect listed("--unknown") == ["again | unknown | 2 | send"]
+  })
+}
+
+test "check --all does the others after a damaged key, and fails" {
+  is_damaged_first = each(false, true)
+  with_once(() => {
+    interrupt("a", "--check slow")
+    interrupt("b", "--check absent")
+    interrupt("c")
+    if is_damaged_first { write_file(entry_path("b", 1), "junk") }
+    checker = start_command("check --all")
+    wait(1s)
+    write_file(entry_path("b", 1), "junk")
+    expect checker.wait_for_exit(2m) == 125 and checker.stdout() == "a\tno-effect\nc\tno-check\n"
+    expect checker.stderr() == damage_at(entry_path("b", 1)).stderr
+  })
+}
+
+test "among checkers at once, each request is settled and reported once" {
+  set_time_limit(120s)
+  with_once(() => {
+    interrupt("a", "--check found")
+    interrupt("b", "--check absent")
+    results = simulate(only: [], () => tasks.map_index(3, _ => run_command("check --all")))
+    expect results.all(result => result.exit_code == 0) and times_sent() == 2
+    expect results.map(result => result.stdout).join("").lines().sorted()
+      == ["a\thappened", "b\tno-effect"]
+  })
+}
+
+test "whatever fails, check --all sends nothing, and a verdict that it printed lasts" {
+  set_time_limit(120s)
+  with_once(() => {
+    interrupt("a", "--check found")
+    result = simulate(() => run_command("check --all"))
+    power_loss()
+    if result.exit_code == 0 or result.stdout == "a\thappened\n" {
+      expect listed() == ["a | happened | 1 | send"]
+    }
+
+    expect run_command("check --all").exit_code == 0
+    expect listed() == ["a | happened | 1 | send"] and times_sent() == 1
+  })
+}

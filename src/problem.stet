@@ -13,6 +13,7 @@ pub table Problem     | exit_code: u8 | message: Str {
   unknown             | 122           | "the outcome is unknown: an attempt was interrupted and isn't settled"
   interrupted         | 122           | "the attempt was interrupted, so its output is incomplete"
   no_verdict          | 122           | "the outcome is still unknown: the check gave no verdict"
+  some_unknown        | 122           | "some outcomes are still unknown"
   no_saved_check      | 121           | "refused: the latest attempt has no saved check, so give a line"
   no_such_key         | 121           | "refused: no request has that key"
   still_running       | 121           | "refused: the request is still running"

@@ -639,6 +639,8 @@ test "housekeeping works again once a damaged key is set aside, and that key sta
 type Step =
   | call
   | call_and_kill(leaves_process: Bool)
+  | call_in_doubt(times_out: Bool, has_check: Bool)
+  | check_saved(is_all: Bool)
   | end_process
   | call_with_check
   | call_with_other_input
@@ -651,7 +653,12 @@ type Steps = List<Step> where it.size <= 16
 // One key, as README.md describes it.
 type Phase = unused | stranded | unknown | cleared | completed | happened | retired
 
-data Model { phase: Phase = :unused, attempt: Int = 0, times_sent: Int = 0 }
+data Model {
+  phase: Phase = :unused,
+  attempt: Int = 0,
+  times_sent: Int = 0,
+  has_check: Bool = false,
+}
 
 fn Model.send(edit self, ending: Phase) {
   self = Model { phase: ending, attempt: @attempt + 1, times_sent: @times_sent + 1 }
@@ -666,6 +673,15 @@ table answer_in(phase: Phase) -> CommandResult {
   :unknown                          => unknown
   :happened                         => CommandResult { exit_code: 4, stderr: settled_note }
   :retired                          => refusal(121, "refused: the key is retired")
+}
+
+table answer_to_check(is_all: Bool, phase: Phase, has_check: Bool) -> (Int, Str) {
+  false | :unknown  | true  => (0, "no-effect\n")
+  false | _         | _     => (121, "")
+  true  | :unknown  | true  => (0, "a\tno-effect\n")
+  true  | :unknown  | false => (122, "a\tno-check\n")
+  true  | :stranded | _     => (122, "a\tstranded\n")
+  true  | _         | _     => (0, "")
 }
 
 // Takes the step in both the program and the model.
@@ -684,6 +700,24 @@ fn Model.step(edit self, step: Step) {
       @send(if leaves_process { :stranded } else { :unknown })
       interrupt("a")
       if leaves_process { leave_survivor() }
+    }
+    :call_in_doubt(times_out, has_check) => {
+      doubt = if times_out { "--timeout 500ms" } else { "--unknown-on 3" }
+      result = run_command("run {doubt} {if has_check { "--check absent" } else { "" }} a send")
+      if is_free or has_check and @phase is :unknown {
+        @send(:unknown)
+        @has_check = has_check
+        expect result.exit_code == 122
+        expect result.stderr.contains(if times_out { "timed out" } else { "exited with 3" })
+      } else {
+        expect result == answer_in(@phase)
+      }
+    }
+    :check_saved(is_all) => {
+      settles = @phase is :unknown and @has_check
+      result = run_command(if is_all { "check --all" } else { "check a" })
+      expect (result.exit_code, result.stdout[..]) == answer_to_check(is_all, @phase, @has_check)
+      if settles { @phase = :cleared }
     }
     :end_process => if @phase is :stranded {
       @phase = :unknown
@@ -779,6 +813,7 @@ const lines_naming_a: List<Text> = [
   "show a",
   "show --output a",
   "check a absent",
+  "check a",
   "settle a no-effect",
   "settle a happened",
   "retire a",

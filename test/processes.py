@@ -77,6 +77,7 @@ def test_lost_output_gives_141_if_its_reader_has_gone_and_otherwise_125():
         for stream in ("stdout", "stderr"):
             folder = ["--dir", f"{name}-{stream}"]
             once(*folder, "run", "killed", "sh", "-c", "kill -9 $$")
+            once(*folder, "run", "--unknown-on", "1", "doubtful", "false")
             run = ["run", "both", "sh", "-c", "echo out; echo error >&2"]
             calls = [run, run, ["show", "--output", "both"]]
             if stream == "stdout":
@@ -84,6 +85,7 @@ def test_lost_output_gives_141_if_its_reader_has_gone_and_otherwise_125():
                     ["list"],
                     ["show", "both"],
                     ["check", "killed", "echo happened; echo receipt"],
+                    ["check", "--all"],
                     ["run", "killed", "sh", "-c", "kill -9 $$"],
                     ["retire", "both"],
                     ["retire", "--older-than", "0s"],

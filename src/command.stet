@@ -123,6 +123,8 @@ pub fn execute(
 // Returns none if the command's end wasn't seen before the deadline. It then also waits for the
 // attempt's other processes, so that they're still stopped.
 fn wait_for_end(child: exec.Child, attempt_id: Str, deadline: MonotonicTime) -> exec.StopResult? {
+  claim if result is not none { last Clock.monotonic returned now and now < deadline }
+
   end = exec.wait_for_end(child)
   if Clock.monotonic() < deadline { return end }
 

@@ -161,12 +161,18 @@ fn run_request(root: Path, key: Str, words: List<Text>, options: Run) -> u8 {
       }
   }
 
-  claim before run.answer(_, _, _, _, terms) {
-    identical(terms.unknown_on, options.unknown_on)
+  claim before run.answer(_, _, _, check, terms) {
+    check == options.check
+      and identical(terms.unknown_on, options.unknown_on)
       and terms.timeout == (options.timeout else forever)
   }
 
-  claim before run.answer(_, _, _, _, _) { store.is_not_set_aside(root, store.name_of(key)) }
+  // Its slot is from `open_or_create`, which only opens a key that isn't set aside.
+  claim before run.answer(slot, _, _, _, _) {
+    any store.open_or_create(folder, named) returned opened {
+      identical(opened, slot) and folder == root and named == key
+    }
+  }
 
   io.make_folders(root)
   given = if options.no_input { input.empty() } else { input.from_stdin(root) }

@@ -164,6 +164,13 @@ fn try_to_run(
   proved require known.latest() is none | some(:no_effect(_)) and known.is_for(request)
   proved require request.input_digest == given.digest
 
+  // The folder that's saved with a check is this call's working folder.
+  claim before Slot.append(_, _, event) {
+    if event is :started(attempt) and attempt.check?.folder is some(folder) {
+      last io.real_path(path) returned found and path == working_folder() and found == folder
+    }
+  }
+
   files = slot.prepare_attempt()
   attempt = Attempt { request, id: files.id, check: check.map(line => check_here(line)) }
   var live = Playback.open(slot, attempt)
@@ -190,15 +197,12 @@ fn try_to_run(
   }
 }
 
+fn working_folder() -> Path { "." }
+
 // A working folder that has no path, as when it's been removed, is no reason not to run the
 // command.
 fn check_here(line: Str) -> SavedCheck {
-  claim result.line == line
-  claim if result.folder is some(folder) {
-    last io.real_path(path) returned found and path.display() == "." and found == folder
-  }
-
-  SavedCheck { line, folder: some(io.real_path(".")) catch _ { none } }
+  SavedCheck { line, folder: some(io.real_path(working_folder())) catch _ { none } }
 }
 
 // Runs the command, and adds its outcome to the history if that's known. Also returns the seal of

@@ -23,3 +23,13 @@ key=$(head -c 131062 /dev/zero | tr '\0' k)
 for _ in 1 2; do
   [ "$("$PROGRAM" run -n "$key" sh -c 'echo ${#ONCE_KEY}')" = 131062 ]
 done
+
+# A saved check gets such a key too, and its line can be as long as any argument.
+line="echo happened; echo \${#ONCE_KEY} #$(head -c 131037 /dev/zero | tr '\0' c)"
+[ ${#line} = 131071 ]
+key="d${key#k}"
+code=0
+"$PROGRAM" run -n --unknown-on 1 --check "$line" "$key" false 2> err || code=$?
+[ "$code" = 122 ]
+[ "$("$PROGRAM" check --all)" = "$(printf '%s\thappened' "$key")" ]
+[ "$("$PROGRAM" run -n "$key" false 2> err)" = 131062 ]

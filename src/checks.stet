@@ -23,6 +23,11 @@ pub fn one(slot: Slot, line: Text?, timeout: Duration) {
   // It never runs a request's command.
   claim never uses programs except [settle.ask]
 
+  // The saved check is only used if no line is given.
+  claim before settle.by_check(_, _, used, limit) {
+    limit == timeout and if used is :given(own) { line == own } else { line is none }
+  }
+
   check: Check = if line is some(given) { :given(given) } else { :saved }
   known = settle.unknown_request(slot)
   settled = settle.by_check(slot, known, check, timeout) else fail Problem.not_unknown

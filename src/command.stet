@@ -86,6 +86,8 @@ pub fn execute(
     Exec.signal never called and ProcessControl.signal never called
   }
 
+  // This comes first, or a runner that's held up as the command starts would give it longer.
+  deadline = Clock.monotonic() + terms.timeout
   child = match start(request, given, files) catch e { return :not_started(125, "{e}") } {
     :started(started) => started
     :not_runnable => return :not_started(126, "it isn't a program")
@@ -97,13 +99,12 @@ pub fn execute(
     :failed(cause) => return :not_started(126, "{cause}")
   }
 
-  deadline = Clock.monotonic() + terms.timeout
   ((lost, end), was_stopped) = tasks.race(
     () => {
       recorded = record_streams(child, edit recorder)
       (recorded, wait_for_end(child, files.id, deadline))
     },
-    () => stop_after(terms.timeout, child, files.id),
+    () => stop_at(deadline, child, files.id),
   )
   if was_stopped { return in_doubt(:timed_out, lost) }
 
@@ -136,8 +137,8 @@ fn wait_for_end(child: exec.Child, attempt_id: Str, deadline: MonotonicTime) -> 
 }
 
 // Stops the attempt's processes once its time is up. Returns false if it's canceled before that.
-fn stop_after(timeout: Duration, child: exec.Child, attempt_id: Str) -> Bool {
-  if tasks.sleep(timeout) is not :woke { return false }
+fn stop_at(deadline: MonotonicTime, child: exec.Child, attempt_id: Str) -> Bool {
+  if tasks.sleep(max(deadline - Clock.monotonic(), 0s)) is not :woke { return false }
 
   signal(child, attempt_id, :term)
   if tasks.sleep(grace) is :woke {

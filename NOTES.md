@@ -1,7 +1,9 @@
 # Notes
 
 ## Open questions about the spec
-None.
+- Should a `--no-effect-on` status free a request whose command has left a process running? The ticket
+  makes no exception, but that process may still send the order, and rules 1, 3 and 7 come first. So
+  it's treated as a doubtful exit: the runner exits with 122, and the attempt is stranded, then unknown.
 
 ## Rules that must always hold
 1. My command runs at most once for a key, however many callers send it and whatever crashes.
@@ -13,11 +15,13 @@ None.
 7. Nobody settles, repeats or retires a stranded attempt.
 8. A key that's set aside never runs again, whatever crashes.
 9. A sound key is never set aside.
-10. An attempt that timed out or exited with a listed status never completes, and is only repeated on
-    evidence that it had no effect.
+10. An attempt that timed out or exited with a status in `--unknown-on` never completes, and is only
+    repeated on evidence that it had no effect.
 11. A saved check only settles the attempt that it was saved with, and only runs in that attempt's
     folder.
 12. `check` never runs a request's command.
+13. An attempt that exits with a status in its own caller's `--no-effect-on` never completes.
+14. A duplicate's `--no-effect-on` never changes a result, or frees an earlier attempt to run again.
 
 ## Other rules
 - The command gets no descriptors of its caller's, since what came through one, as from `<(...)`,
@@ -25,8 +29,11 @@ None.
 - Variables whose names begin with `STET_` don't reach the command.
 - A key stays tied to its arguments and input even after an attempt that had no effect.
 - An attempt lasts until the command has exited and its output and errors have closed. Any exit
-  status that `--unknown-on` doesn't list, even a failing one, completes the request.
-- If `--unknown-on` is given more than once, all of its lists count.
+  status that neither `--unknown-on` nor `--no-effect-on` lists, even a failing one, completes the request.
+- If `--unknown-on` or `--no-effect-on` is given more than once, all of its lists count.
+- A `--no-effect-on` status is no evidence once the attempt has timed out, since it may only be how
+  the command answers SIGTERM. Nor is it if /proc can't be searched for the attempt's processes. In both
+  cases the runner exits with 122.
 - An attempt has timed out unless its runner saw it end before the limit. So it has if the command has
   exited but its output is still open, or if the runner was paused until after the limit.
 - A process is an attempt's if it has descriptor 100 or one of the two marks that README.md describes.
@@ -36,8 +43,9 @@ None.
   stopped, and while its runner is an earlier release's, which doesn't show that it holds it.
 - A duplicate that's itself one of a running or stranded attempt's processes is refused with 121,
   since it would wait for itself.
-- A duplicate that has printed part of an attempt exits with 122 if that attempt is interrupted, even
-  with `--check`, so that one call never prints output from two attempts. Call it again.
+- A duplicate that has printed part of an attempt exits with 122 if that attempt is interrupted or had
+  no effect, even with `--check`, so that one call never prints output from two attempts. Call it again.
+  One that has printed nothing of an attempt with no effect goes on as the next call, and runs the command.
 - Several duplicates may run the check at once. The first verdict counts. A check gets no input, and
   writes to its caller's standard error. Its only time limit is that caller's `--timeout`, at which it
   gets SIGTERM, and SIGKILL a second later. If it has exited, but left its output open, what it left gets
@@ -47,7 +55,8 @@ None.
 - `check --all` only deals with the attempts that it first listed. It passes over one that's settled
   meanwhile, even if the request has become unknown again.
 - If the caller's reader goes away, the command still runs to its end, and the call exits with 141.
-- If the disk fills or fails, the command still runs to its end, and the outcome is unknown.
+- If the disk fills or fails, the command still runs to its end, and the outcome is unknown. A
+  `--no-effect-on` status still counts if only output was lost, and the runner then says that it was.
 - A request's age counts from its outcome. `retire --older-than` passes over a key that's in use,
   and stops with 141 if its reader goes away.
 - Retiring keeps a key's history, with its command line, its saved checks, why an attempt was in doubt

@@ -26,12 +26,14 @@ const lock_descriptor = 100
 const chunk_bytes = 64 << 10
 
 // What the call that starts an attempt says about its end. It's no part of the request.
-pub data Terms { unknown_on: List<Statuses>, timeout: Duration }
+pub data Terms { unknown_on: List<Statuses>, no_effect_on: List<Statuses>, timeout: Duration }
 
 pub type Ending =
   | exited(u8)
   // By its terms, it may have done any part of its work.
   | doubtful(doubt: Doubt, reason: Text)
+  // By its terms, it did none of its work.
+  | no_effect(exit_status: u8, reason: Text)
   // It certainly never ran. The status is the one that a shell would give.
   | not_started(exit_status: u8, reason: Text)
   // It may have done any part of its work.
@@ -109,6 +111,8 @@ pub fn execute(
   if was_stopped { return in_doubt(:timed_out, lost) }
 
   match end else return in_doubt(:timed_out, lost) {
+    :exited(code) if terms.no_effect_on.any(list => list.has(u8(code))) =>
+      :no_effect(u8(code), "the command exited with {code}{loss_note(lost)}")
     :exited(code) if terms.unknown_on.any(list => list.has(u8(code))) =>
       in_doubt(:exited(u8(code)), lost)
     :exited(code) => if lost is some(reason) {
@@ -159,8 +163,11 @@ fn signal(child: exec.Child, attempt_id: Str, kind: unix.SignalKind) {
 }
 
 fn in_doubt(doubt: Doubt, lost: Text?) -> Ending {
-  loss = if lost is some(reason) { ", and its output wasn't recorded: {reason}" } else { "" }
-  :doubtful(doubt, "the command {doubt.description()}{loss}")
+  :doubtful(doubt, "the command {doubt.description()}{loss_note(lost)}")
+}
+
+fn loss_note(lost: Text?) -> Text {
+  if lost is some(reason) { ", and its output wasn't recorded: {reason}" } else { "" }
 }
 
 fn start(request: Request, given: Input, files: AttemptFiles) -> exec.StartResult {

@@ -25,8 +25,9 @@ pub fn Doubt.description(self) -> Text {
   }
 }
 
-// Who found out whether an attempt had its effect. The runner knows when a command didn't start.
-pub type Witness = check(Text) | operator | runner
+// Who found out whether an attempt had its effect. The runner knows when a command didn't start,
+// and an exit status tells if the attempt's caller listed it as meaning no effect.
+pub type Witness = check(Text) | operator | runner | exit_status(u8)
 
 // What duplicates get in place of the result that an interrupted attempt never recorded.
 pub data Substitute { exit_status: u8, output: List<u8> }

@@ -128,6 +128,7 @@ fn witness_text(witness: Witness) -> Text {
     :check(line) => "the check: {printable(line)}"
     :operator => "an operator"
     :runner => "its runner, which couldn't start it"
+    :exit_status(status) => "its runner, since it exited with {status}"
   }
 }
 

@@ -69,11 +69,15 @@ data Run {
   check: Text?,  // a shell line that prints "happened" or "no-effect" for an interrupted attempt
   no_input: Bool,  // leave standard input unread, and give the command none
   unknown_on: List<Statuses>,  // exit statuses that leave the outcome unknown, such as 7,22-28
+  no_effect_on: List<Statuses>,  // exit statuses that mean the command sent nothing, such as 6,7
   timeout: TimeLimit?,  // stop the command or a check after this long, as having no outcome
 }
 
 Run is cli.Cli {
-  check as "--check LINE", no_input as "-n --no-input", unknown_on as "--unknown-on LIST"
+  check as "--check LINE",
+  no_input as "-n --no-input",
+  unknown_on as "--unknown-on LIST",
+  no_effect_on as "--no-effect-on LIST"
 }
 
 type TimeLimit = Duration where it > 0s, "has to be above zero"
@@ -164,6 +168,7 @@ fn run_request(root: Path, key: Str, words: List<Text>, options: Run) -> u8 {
   claim before run.answer(_, _, _, check, terms) {
     check == options.check
       and identical(terms.unknown_on, options.unknown_on)
+      and identical(terms.no_effect_on, options.no_effect_on)
       and terms.timeout == (options.timeout else forever)
   }
 
@@ -177,7 +182,12 @@ fn run_request(root: Path, key: Str, words: List<Text>, options: Run) -> u8 {
   io.make_folders(root)
   given = if options.no_input { input.empty() } else { input.from_stdin(root) }
   request = Request { key, command: words, input_digest: given.digest }
-  terms = Terms { unknown_on: options.unknown_on, timeout: options.timeout else forever }
+  terms = Terms {
+    unknown_on: options.unknown_on,
+    no_effect_on: options.no_effect_on,
+    timeout: options.timeout else forever,
+  }
+
   run.answer(store.open_or_create(root, key), request, given, options.check, terms)
 }
 

@@ -999,18 +999,21 @@ test "a follower takes a doubtful exit for an interruption" {
 }
 
 test "a command that can't be started had no effect, even if its status is listed" {
+  option = each("--unknown-on", "--no-effect-on")
   with_once(() => {
     Exec.register_once("send", Script { runnable: false })
-    expect run_command("run --unknown-on 126-127 a send").exit_code == 126
+    expect run_command("run {option} 126-127 a send")
+      == refusal(126, "can't run the command: it isn't a program")
     expect listed() == ["a | no-effect | 1 | send"]
   })
 }
 
 test "a list of statuses that isn't one is a mistake in the command line" {
+  option = each("--unknown-on", "--no-effect-on")
   with_once(() => {
-    refused = run_command("run -n --unknown-on {each("0,7", "9-3", "''")} d send")
+    refused = run_command("run -n {option} {each("0,7", "9-3", "''")} d send")
     expect refused.exit_code == 2 and refused.stdout == ""
-    expect refused.stderr.contains("--unknown-on") and listed() == []
+    expect refused.stderr.contains(option) and listed() == []
   })
 }
 
@@ -1339,5 +1342,68 @@ test "whatever fails, check --all sends nothing, and a verdict that it printed l
 
     expect run_command("check --all").exit_code == 0
     expect listed() == ["a | happened | 1 | send"] and times_sent() == 1
+  })
+}
+
+// What the runner gets from `send` if 3 means that it sent nothing.
+const unsent = CommandResult {
+  ..sent,
+  stderr: sent.stderr + "once: the attempt had no effect: the command exited with 3\n",
+}
+
+test "a status that means no effect lets the next call run the same request, with no check" {
+  list = each("3", "7,2-4", "3 --no-effect-on 7", "7 --no-effect-on 3", "3 --unknown-on 1-255")
+  with_once(() => {
+    expect run_command("run --no-effect-on {list} --check found a send") == unsent
+    power_loss()
+    expect listed() == ["a | no-effect | 1 | send"] and Exec.calls == [["send"]]
+    expect run_command("run a send more") == refusal(121, Problem.different_arguments.message)
+    expect run_command("run a send", input: "x") == refusal(121, Problem.different_input.message)
+    expect run_command("run --check found a send") == sent and Exec.calls == [["send"], ["send"]]
+  })
+}
+
+test "show keeps the status that meant no effect, even once the key is retired" {
+  with_once(() => {
+    _ = run_command("run --no-effect-on 3 a send")
+    expect run_command("show --output a") == CommandResult { ..sent, exit_code: 0 }
+    _ = run_command("retire a")
+    expect shown("a")
+      == ["started", "had no effect, says its runner, since it exited with 3", "retired"]
+  })
+}
+
+test "a duplicate's --no-effect-on changes no result, and frees no earlier attempt" {
+  with_once(() => {
+    _ = start_command("run -n --no-effect-on 1-2,4-255 a send")
+    wait(200ms)
+    for _ in 0..2 { expect run_command("run --no-effect-on 3 a send") == sent }
+    expect run_command("run --unknown-on 3 --no-effect-on 7 b send") == doubted
+    expect run_command("run --no-effect-on 3 b send") == unknown and times_sent() == 2
+  })
+}
+
+test "no status means no effect after the time limit" {
+  with_once(() => {
+    Exec.register_once("send", Script { steps: [:sleep(3s)], ignores_signals: true, code: 7 })
+    expect run_command("run --timeout 1s --no-effect-on 1-255 a send")
+      == CommandResult { exit_code: 122, stderr: timed_out_note }
+    expect run_command("run a send") == unknown
+  })
+}
+
+test "a status that means no effect only counts once that's saved, even if output was lost" {
+  has_room_again = each(false, true)
+  with_once(() => {
+    Exec.register_once("send", Script { steps: [:sleep(1s), :stdout("lost"), :sleep(1s)], code: 7 })
+    runner = start_command("run -n --no-effect-on 7 a send")
+    wait(500ms)
+    set_disk_fault(:full)
+    wait(1s)
+    if has_room_again { set_disk_fault(:ok) }
+    expect runner.wait_for_exit(1m) == if has_room_again { 7 } else { 122 }
+    expect runner.stderr().contains("exited with 7, and its output wasn't recorded")
+    set_disk_fault(:ok)
+    expect run_command("run a send") == if has_room_again { sent } else { unknown }
   })
 }

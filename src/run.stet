@@ -191,6 +191,10 @@ fn try_to_run(
       live.check_end(recorded)
       status
     }
+    :no_effect(status, reason) => {
+      live.check_end(recorded)
+      problem.report(status, "the attempt had no effect: {reason}")
+    }
     :not_started(status, reason) => problem.report(status, "can't run the command: {reason}")
     :doubtful(_, reason) | :cut_off(reason) =>
       problem.report(Problem.unknown.exit_code, "the outcome is unknown: {reason}")
@@ -218,12 +222,14 @@ fn record(
   proved require started.latest() is some(:started(_))
   proved require request.input_digest == given.digest
 
-  // What's saved is the command's own exit status, or "no effect" only if it never started.
+  // What's saved is the command's own exit status, or "no effect" only if it never started or that
+  // status says so.
   claim before Slot.append(_, _, saved) {
     last command.execute returned ended and match saved {
       :completed(completion) => ended == :exited(completion.exit_status)
         and last Recorder.seal returned seal
         and seal == completion.seal
+      :no_effect(:exit_status(status)) => ended is :no_effect(code, _) and code == status
       :no_effect(_) => ended is :not_started(_, _)
       :started(_) | :happened(_, _) | :retired => false
     }
@@ -233,7 +239,7 @@ fn record(
   var ending = command.execute(request, given, terms, files, edit recorder)
   save_ending(slot, started, files.id, ending, recorder) catch e {
     ending = :cut_off(match ending {
-      :doubtful(_, reason) => "{reason}, but that couldn't be saved: {e}"
+      :doubtful(_, reason) | :no_effect(_, reason) => "{reason}, but that couldn't be saved: {e}"
       else => "the command's end couldn't be saved: {e}"
     })
   }
@@ -246,6 +252,7 @@ fn save_ending(slot: Slot, started: History, attempt_id: Str, ending: Ending, re
 
   outcome: Event = match ending {
     :exited(exit_status) => :completed(Completion { exit_status, seal: recorder.seal() })
+    :no_effect(status, _) => :no_effect(:exit_status(status))
     :not_started(_, _) => :no_effect(:runner)
     :doubtful(doubt, _) => return slot.save_doubt(attempt_id, doubt)
     :cut_off(_) => return

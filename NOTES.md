@@ -3,7 +3,8 @@
 ## Open questions about the spec
 - Should a `--no-effect-on` status free a request whose command has left a process running? The ticket
   makes no exception, but that process may still send the order, and rules 1, 3 and 7 come first. So
-  it's treated as a doubtful exit: the runner exits with 122, and the attempt is stranded, then unknown.
+  unless it ends within 250 ms, that's a doubtful exit: the runner exits with 122, and the attempt is
+  stranded, and then unknown.
 
 ## Rules that must always hold
 1. My command runs at most once for a key, however many callers send it and whatever crashes.

@@ -1407,3 +1407,40 @@ test "a status that means no effect only counts once that's saved, even if outpu
     expect run_command("run a send") == if has_room_again { sent } else { unknown }
   })
 }
+
+test "a status doesn't mean no effect if the command left a process, which may still send" {
+  with_once(() => {
+    runner = start_command("run -n --no-effect-on 3 a send")
+    wait(200ms)
+    leave_survivor()
+    expect runner.wait_for_exit(1m) == 122 and runner.stdout() == sent.stdout
+    expect runner.stderr().ends_with("exited with 3, but it left process 77 running\n")
+    expect start_command("run -n --no-effect-on 3 a send").wait_for_exit(1m) == 122
+    expect listed() == ["a | stranded | 1 | send"]
+    remove_file("/proc/77/stat")
+    expect run_command("run --no-effect-on 3 a send") == unknown and times_sent() == 1
+    expect shown("a") == ["started", "exited with 3"]
+  })
+}
+
+test "a process that's only finishing is waited for, while the runner keeps the attempt" {
+  with_once(() => {
+    runner = start_command("run -n --no-effect-on 3 a send")
+    wait(200ms)
+    leave_survivor()
+    wait(900ms)
+    expect runner.stdout() == sent.stdout and listed() == ["a | running | 1 | send"]
+    remove_file("/proc/77/stat")
+    expect runner.wait_for_exit(50ms) == 3 and listed() == ["a | no-effect | 1 | send"]
+  })
+}
+
+test "no status means no effect where /proc is only an empty folder" {
+  with_once(() => {
+    remove_file("/proc/self/stat")
+    result = run_command("run --no-effect-on 3 a send")
+    expect result.exit_code == 122 and result.stderr.contains("the search for its processes failed")
+    write_file("/proc/self/stat", "1 (once) R")
+    expect run_command("run a send") == unknown
+  })
+}

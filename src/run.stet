@@ -1,5 +1,6 @@
 // Answers one request: runs it, follows whoever is running it, or replays its result.
 import io
+import tasks
 import ./command { Ending, Terms }
 import ./history { Attempt, Completion, Event, History, Request, SavedCheck, Seal }
 import ./input { Input }
@@ -9,6 +10,11 @@ import ./recording { Player, Recorder }
 import ./settle
 import ./store { AttemptFiles, Slot }
 import ./survivors
+
+// A helper such as `tee` closes its output just before it exits, and so gets this long to finish.
+// It's short, since the command's exit status says nothing of what a helper goes on to do.
+const time_to_exit = 250ms
+const search_pause = 10ms
 
 // Returns the exit status for the caller.
 pub fn answer(slot: Slot, request: Request, given: Input, check: Text?, terms: Terms) -> u8 {
@@ -237,6 +243,13 @@ fn record(
 
   var recorder = Recorder.new(files.output)
   var ending = command.execute(request, given, terms, files, edit recorder)
+  if ending is :no_effect(status, reason) {
+    // This shows whether anything else has the lock. The runner's hold still keeps others off.
+    _ = take files.lock
+    leftover = leftover_of(slot, files.id) catch e { "the search for its processes failed: {e}" }
+    if leftover is some(why) { ending = :doubtful(:exited(status), "{reason}, but {why}") }
+  }
+
   save_ending(slot, started, files.id, ending, recorder) catch e {
     ending = :cut_off(match ending {
       :doubtful(_, reason) | :no_effect(_, reason) => "{reason}, but that couldn't be saved: {e}"
@@ -245,6 +258,22 @@ fn record(
   }
 
   (ending, recorder.written())
+}
+
+// Says what may still have the attempt's effect, whatever its command's exit status was. Returns
+// none once none of its processes is left.
+fn leftover_of(slot: Slot, attempt_id: Str) -> Text? {
+  deadline = Clock.monotonic() + time_to_exit
+  loop {
+    is_locked = slot.is_locked(attempt_id)
+    survivor = survivors.find(attempt_id)
+    if not is_locked and survivor is none { return none }
+
+    if Clock.monotonic() >= deadline or tasks.sleep(search_pause) is not :woke {
+      process = if survivor is some(pid) { "process {pid}" } else { "a process" }
+      return "it left {process} running"
+    }
+  }
 }
 
 fn save_ending(slot: Slot, started: History, attempt_id: Str, ending: Ending, recorder: Recorder) {

@@ -422,4 +422,30 @@ def test_a_server_that_the_command_leaves_behind_runs_on():
     wait_until(Path("stopped").exists)
 
 
+def test_no_status_frees_a_request_while_one_of_its_processes_is_left():
+    for key in ("left-lock-marks", "left-lock", "left-marks"):
+        shed = "" if "lock" in key else "exec 100>&-;"
+        shed += "" if "marks" in key else "ulimit -f 9999; unset ONCE_ATTEMPTS;"
+        helper = f"echo $$ > {key}-new; mv {key}-new {key}-helper; exec sleep 60"
+        line = f"({shed} exec sh -c '{helper}') > /dev/null 2>&1 & {wait_for(key + '-helper')}; exit 7"
+        words = ["run", "--no-effect-on", "7", key, "bash", "-c", line]
+        code, _, errors = once(*words)
+        pid = int(Path(f"{key}-helper").read_text())
+        try:
+            assert code == 122 and b"exited with 7, but it left" in errors, (key, errors)
+            assert (b" %d " % pid in errors) == ("marks" in key), (key, errors)
+            assert states()[key] == ("stranded", "1"), key
+        finally:
+            os.kill(pid, signal.SIGKILL)
+        wait_until(lambda: states()[key] == ("unknown", "1"))
+        assert once(*words)[0] == 122 and states()[key] == ("unknown", "1"), key
+
+
+def test_a_helper_that_ends_with_its_output_leaves_no_doubt():
+    line = "exec > >(tee /dev/null); echo refused; exit 7"
+    for _ in range(40):
+        assert once("run", "--no-effect-on", "7", "teed", "bash", "-c", line)[:2] == (7, b"refused\n")
+    assert states()["teed"] == ("no-effect", "40")
+
+
 run_tests(globals())

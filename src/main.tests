@@ -1444,3 +1444,24 @@ test "no status means no effect where /proc is only an empty folder" {
     expect run_command("run a send") == unknown
   })
 }
+
+test "a follower that has printed part of an attempt with no effect is told to call again" {
+  with_once(() => {
+    _ = start_command("run -n --no-effect-on 3 a send")
+    wait(200ms)
+    followed = run_command("run --check absent a send")
+    expect followed.exit_code == 122 and followed.stderr.contains(Problem.had_no_effect.message)
+    expect listed() == ["a | no-effect | 1 | send"] and Exec.calls == [["send"]]
+  })
+}
+
+test "followers that have printed none of it share the next attempt, on their own terms" {
+  set_time_limit(120s)
+  with_once(() => {
+    Exec.register_once("send", Script { steps: [:sleep(1s)], code: 7 })
+    runner = start_command("run -n --no-effect-on 3,7 a send")
+    wait(200ms)
+    results = simulate(only: [], () => tasks.map_index(3, _ => run_command("run a send")))
+    expect results == [sent, sent, sent] and times_sent() == 2 and runner.wait_for_exit(1m) == 7
+  })
+}

@@ -12,6 +12,7 @@ pub table Problem     | exit_code: u8 | message: Str {
   own_attempt         | 121           | "refused: the request's own command made this call, so it would wait for itself"
   unknown             | 122           | "the outcome is unknown: an attempt was interrupted and isn't settled"
   interrupted         | 122           | "the attempt was interrupted, so its output is incomplete"
+  had_no_effect       | 122           | "the attempt that this call followed had no effect, so call again"
   no_verdict          | 122           | "the outcome is still unknown: the check gave no verdict"
   some_unknown        | 122           | "some outcomes are still unknown"
   no_saved_check      | 121           | "refused: the latest attempt has no saved check, so give a line"

@@ -145,7 +145,8 @@ fn follow(slot: Slot, started: History, attempt: Attempt) -> u8? {
   }
 
   var live = Playback.open(slot, attempt)
-  if live.follow(slot, started, attempt) is some(:completed(completion)) {
+  outcome = live.follow(slot, started, attempt)
+  if outcome is some(:completed(completion)) {
     status = live.finish(completion)
     prove io.printed() == live.player.played(:output)
     prove live.has_printed_errors()
@@ -154,8 +155,12 @@ fn follow(slot: Slot, started: History, attempt: Attempt) -> u8? {
     return status
   }
 
-  if live.has_printed() { fail Problem.interrupted }
-  none
+  if not live.has_printed() { return none }
+  fail if outcome is some(:no_effect(:exit_status(_))) {
+    Problem.had_no_effect
+  } else {
+    Problem.interrupted
+  }
 }
 
 // Returns none if another caller took the key first.

@@ -640,6 +640,7 @@ type Step =
   | call
   | call_and_kill(leaves_process: Bool)
   | call_in_doubt(times_out: Bool, has_check: Bool)
+  | call_without_effect(is_also_doubtful: Bool, has_check: Bool)
   | check_saved(is_all: Bool)
   | end_process
   | call_with_check
@@ -712,6 +713,14 @@ fn Model.step(edit self, step: Step) {
       } else {
         expect result == answer_in(@phase)
       }
+    }
+    :call_without_effect(is_also_doubtful, has_check) => {
+      doubt = if is_also_doubtful { "--unknown-on 1-255" } else { "" }
+      check = if has_check { "--check absent" } else { "" }
+      runs = is_free or has_check and @phase is :unknown
+      if runs { @send(:cleared) }
+      expect run_command("run --no-effect-on 3 {doubt} {check} a send")
+        == if runs { unsent } else { answer_in(@phase) }
     }
     :check_saved(is_all) => {
       settles = @phase is :unknown and @has_check
@@ -1463,5 +1472,33 @@ test "followers that have printed none of it share the next attempt, on their ow
     wait(200ms)
     results = simulate(only: [], () => tasks.map_index(3, _ => run_command("run a send")))
     expect results == [sent, sent, sent] and times_sent() == 2 and runner.wait_for_exit(1m) == 7
+  })
+}
+
+test "among callers at once, each attempt with no effect is one caller's, and none is repeated" {
+  set_time_limit(120s)
+  with_once(() => {
+    Exec.register("post", Script { steps: [:sleep(100ms)], code: 7 })
+    results = simulate(only: [], () => {
+      tasks.map_index(3, _ => run_command("run --no-effect-on 7 a post"))
+    })
+
+    for result in results {
+      expect result == refusal(7, "the attempt had no effect: the command exited with 7")
+    }
+
+    expect listed() == ["a | no-effect | 3 | post"] and Exec.calls.size == 3
+  })
+}
+
+test "whatever fails, a status that means no effect never completes, and that finding lasts" {
+  set_time_limit(120s)
+  with_once(() => {
+    result = simulate(() => run_command("run -n --no-effect-on 1,3 a send"))
+    wait(10s)
+    power_loss()
+    expect times_sent() <= 1
+    expect listed() is [] | ["a | no-effect | 1 | send"] | ["a | unknown | 1 | send"]
+    if result.exit_code is 1 | 3 { expect listed() == ["a | no-effect | 1 | send"] }
   })
 }

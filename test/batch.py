@@ -3,6 +3,7 @@
 import os
 import signal
 import time
+from concurrent.futures import ThreadPoolExecutor
 from pathlib import Path
 
 from calls import once, run_tests, states, wait_until
@@ -81,6 +82,44 @@ def test_a_flaky_shop_gets_each_of_60_orders_once():
     for n in range(60):
         assert once(*run, str(n), "sh", "flaky.sh")[:2] == (0, b"receipt %d\n" % n)
     assert sorted(map(int, Path("orders").read_text().split())) == list(range(60))
+
+
+def test_a_refused_connection_is_tried_again_without_a_check():
+    Path("refused.sh").write_text(
+        'echo x >> "tries-$ONCE_KEY"\n'
+        'n=$(grep -c x "tries-$ONCE_KEY")\n'
+        'if [ "$n" -le 2 ]; then echo "try $n: no connection"; exit 7; fi\n'
+        'echo "receipt after $n tries"\n'
+    )
+    run, on, doubts = ["run", "-n"], "--no-effect-on", ["--unknown-on", "1-255"]
+    a, b = ["a", "sh", "refused.sh"], ["b", "sh", "refused.sh"]
+    first, second = b"try 1: no connection\n", b"try 2: no connection\n"
+    for words, code, output, error in [
+        ([*run, on, "6,7", *a], 7, first, b"effect"),
+        ([*run, *doubts, on, "5-7", on, "35", "--check", "echo happened", *a], 7, second, b"effect"),
+        (["list", "--unknown"], 0, b"", b""),
+        ([*run, *a], 0, b"receipt after 3 tries\n", b""),
+        ([*run, on, "6", *b], 7, first, b""),
+        ([*run, on, "7", *b], 7, first, b""),
+        ([*run, *doubts, on, "6,7", "c", "sh", "-c", "echo sending; exit 28"], 122, b"sending\n", b"28"),
+        ([*run, on, "0,7", "d", "echo", "sent"], 2, b"", b"--no-effect-on"),
+    ]:
+        result = once("--dir", "refusing", *words)
+        assert result[:2] == (code, output) and error in result[2], (words, result)
+
+
+def test_a_shop_that_was_down_gets_each_of_60_orders_once():
+    line = '[ -e open ] || exit 7; echo "$ONCE_KEY" >> taken'
+    run = ["--dir", "down", "run", "--unknown-on", "1-255", "--no-effect-on", "6,7"]
+
+    def send_each_twice():
+        with ThreadPoolExecutor(8) as pool:
+            return list(pool.map(lambda n: once(*run, str(n // 2), "sh", "-c", line)[0], range(120)))
+
+    assert send_each_twice() == [7] * 120
+    Path("open").touch()
+    assert send_each_twice() == [0] * 120
+    assert sorted(map(int, Path("taken").read_text().split())) == list(range(60))
 
 
 run_tests(globals())

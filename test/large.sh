@@ -15,6 +15,15 @@ code=0
 (cat in; printf x) | "$PROGRAM" run large sh -c 'echo ran >> effects; cat' 2> err || code=$?
 [ "$code" = 121 ]
 
+# An attempt that had no effect prints all of its output too, even with the longest list.
+list="$(yes 6, | head -n 65535 | tr -d '\n')7"
+code=0
+"$PROGRAM" run --no-effect-on "$list" refused sh -c 'cat; exit 7' < in > out 2> err || code=$?
+[ "$code" = 7 ]
+cmp in out
+grep -q 'no effect' err
+
+"$PROGRAM" retire refused > out
 "$PROGRAM" retire large > out
 [ "$(du -sk keys | cut -f1)" -lt 1000 ]
 

@@ -83,8 +83,20 @@ pub fn execute(
       and any list in terms.unknown_on { list.has(status) }
   }
 
-  // Nor does it complete once any of its processes has been told to stop.
-  claim if result is :exited(_) {
+  // A status that's listed as meaning no effect neither completes it nor is put in doubt here, and
+  // no other status means that.
+  claim if result is :exited(status) | :doubtful(:exited(status), _) {
+    every list in terms.no_effect_on { not list.has(status) }
+  }
+
+  claim if result is :no_effect(status, _) {
+    last exec.wait_for_end returned :exited(code)
+      and code == status
+      and any list in terms.no_effect_on { list.has(status) }
+  }
+
+  // No status counts once any of its processes has been told to stop.
+  claim if result is :exited(_) | :no_effect(_, _) {
     Exec.signal never called and ProcessControl.signal never called
   }
 

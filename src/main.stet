@@ -15,6 +15,7 @@ import ./run
 import ./settle
 import ./statuses { Statuses }
 import ./store { Damaged, SetAside }
+import ./survivors
 
 // The command is only executed by the process that has just created its start entry, and for the
 // request that the entry names.
@@ -28,8 +29,20 @@ claim before command.execute(request, _, _, files, _) {
 claim before command.execute(_, _, _, _, _) { not command.execute called }
 claim never uses programs except [command.execute, settle.ask, playback.Playback.write_errors]
 
-// Whichever command settles an attempt, it has just seen that attempt as unknown, and so neither
-// running nor stranded.
+// An exit status only frees the attempt that this very call ran, and only once it has found that
+// attempt's lock free, and none of its processes.
+claim before store.Slot.append(_, known, event) {
+  if event is :no_effect(:exit_status(_)) {
+    known.latest() is some(:started(attempt))
+      and last command.execute(_, _, _, files, _) returned :no_effect(_, _)
+      and files.id == attempt.id
+      and last store.Slot.is_locked(_, attempt.id) returned false
+      and last survivors.find(attempt.id, _) returned none
+  }
+}
+
+// If a check or an operator settles an attempt, the call has just seen that attempt as unknown, and
+// so neither running nor stranded.
 claim before store.Slot.append(_, known, event) {
   if event is :happened(_, _) | :no_effect(:check(_) | :operator) {
     last store.Slot.look returned seen and seen.state is :unknown and identical(seen.history, known)

@@ -97,3 +97,89 @@ Time:
   2 s. The attempt was rightly left unknown.
 - **`check --all` slows with the machine's processes.** 1,000 unknown keys took 6 s among 100 processes,
   and 41 s among 1,100, where `list --unknown` took 0.2 s.
+
+## 2027-01-07, a second review, of e965cfc
+
+Two more bugs: one in README.md's example, and a small one in the program. The code hasn't changed since
+the review above, so its four are still open.
+
+Tried, with the built program, where that review hadn't looked: 2,943 runs with an error or a kill
+injected at a real system call, across `run`, `check`, `settle`, `retire` and `list` (none repeated an
+order without `--forget`); 40,000 calls racing on four keys, with `retire --forget` and `--damaged` among
+them; 16,800 no-effect exits while other processes forked without pause; three earlier releases' records
+and live attempts; 400 keys, arguments and saved checks of invalid UTF-8; many spellings of the records'
+folder; odd working folders; `nohup`, inherited signal settings and signals to the watcher; streams sent to
+files; the binary replaced during a call; 150,000 arguments, 20,000 keys and a 256 MiB settlement; and
+README.md's own examples. Not tried: a second user, another container, a changed clock or a real power cut.
+
+### Bugs, worst first
+
+Each starts in an empty folder, with an empty `$ONCE_DIR`.
+
+**1. README.md's example of a check sends an order twice if its key has a backslash.** These are its lines
+under "Interrupted attempts", with only the key changed. `sh` is dash, as on Debian.
+
+    timeout 1 once run 'ACME\tom-43' sh -c 'echo "$ONCE_KEY" >> orders; sleep 9'
+    check='grep -qxF -- "$ONCE_KEY" orders; case $? in 0) echo happened;; 1) echo no-effect;; esac'
+    once run --check "$check" 'ACME\tom-43' sh -c 'echo "$ONCE_KEY" >> orders; sleep 9'
+
+- Right: it's settled as having happened, and `orders` has one line. The key is allowed, the order was
+  sent, and this is the check that users will copy.
+- Seen: the check said `no-effect`, the call exited with 0, and `orders` had two lines. `once` itself did
+  as the check said.
+- The reverse happens with a line break. With `order-42` in `orders`, and the key `$'order-42\norder-50'`
+  interrupted before it sent anything, the check said `happened`. The call exited with 0, and nothing was sent.
+
+**2. `retire --forget` can't free a key if the records' folder ends in `/.`.** That's what
+`"$PWD/$(dirname "$0")"` gives in a script that's run as `./script`.
+
+    export ONCE_DIR="$PWD/."
+    once run k echo sent
+    once retire --forget k
+    once run k echo sent
+
+- Right: `k`, and then `sent` again. README.md says that `--forget` frees the key. `run` and `list` accept
+  this folder, and `--forget` works if it's written `$PWD/./`.
+- Seen: 125, with `(an invalid path, such as one with a name that's empty, . or .., or contains a slash)`.
+  The key was retired all the same, so the last call was refused with 121. `--dir keys/.` and
+  `retire --older-than 0s --forget` fail in the same way.
+
+### For the owner to decide
+
+README.md or NOTES.md allows each of these, or doesn't rule it out. I saw each one.
+
+An order can be sent twice:
+
+- **A nested `once run` hides a helper from the outer attempt.** It replaces descriptor 100 and the
+  `ulimit -f` mark with its own, so `env -i` is then enough to shed all three. A command ran
+  `once run "step-$$" env -i …`, which left a helper, and then exited with a status in `--unknown-on`. The
+  retry's check ran at once and said `no-effect`, and both helpers sent. `--no-effect-on` did the same, but
+  without the inner `once` it found the helper.
+
+An order can be wrong or never sent, or its result can mislead:
+
+- **Under `nohup`, from a terminal, every `run` without `-n` fails.** `nohup sh batch` gave 125 for each
+  order, with only `standard input: the system reported an error`, where `sh batch` sent them all. `nohup`
+  puts an unreadable /dev/null in the terminal's place. README.md doesn't mention it.
+- **Input from a producer that dies is taken as whole.** In `make-order | once run k send`, the half order
+  was sent and completed with 0. The retry with the whole order was then refused.
+- **A missing interpreter completes the request.** A script with `#!/usr/bin/env nosuchpy` gave 127, and
+  that was still replayed once the script was mended. README.md's table says that 127 "may be tried again",
+  which only holds for the first program.
+- **`setsid` turns a failure into a success.** The command leads a session, so `setsid` forks and exits.
+  `once run --unknown-on 28 k setsid sh -c 'exit 28'` completed with 0. In a script, that command gives 28.
+- **README.md's `--unknown-on 7,22-28` leaves out curl's 52.** A shop that took the order and closed without
+  a reply made it complete as a failure, so it was never listed as unknown or checked.
+- **A wrong folder looks like nothing to do.** With a `--dir` that doesn't exist, `check --all` and
+  `list --unknown` print nothing and exit with 0.
+- **A failed read from the command isn't noticed.** With EIO injected on its output pipe, the request
+  completed without that output. With EIO on the watcher's socket, a command that exited with 3 completed
+  with 0. I found no way to cause either without injection, so I don't count it as a bug.
+
+Time and memory:
+
+- **Duplicates at once are slow while the shop is down.** 400 callers of one key, with `--no-effect-on 7` and
+  `curl -s`, took 102 s on four cores. One after another, the same 400 attempts took 15 s. Each doubling of
+  the callers took over four times as long.
+- **A large settlement burdens every later `list`.** After `settle --output` of 256 MiB, `list` and
+  `retire --older-than` each used 1.3 GB of memory, even once that key was retired.

@@ -1,5 +1,10 @@
 #!/usr/bin/env python3
 """What a command leaves running after a --no-effect-on status, with the built program, $PROGRAM."""
+import signal
+import sys
+import time
+from concurrent.futures import ThreadPoolExecutor
+from itertools import product
 from pathlib import Path
 
 from calls import finish, once, run_tests, start, states, wait_until
@@ -27,6 +32,59 @@ def test_a_duplicate_that_calls_while_the_helper_runs_sends_nothing():
     assert once(*words)[0] == 122 and finish(runner)[0] == 122
     assert Path("taken").read_text() == "sent\n"
     assert states()["k"] == ("unknown", "1") and b"exited with 7" in once("show", "k")[1]
+
+
+# Prints, and exits with 7 when it's told to. Unless its key says that it leaves nothing, a helper
+# sends the order 0.3 s after that, and until then keeps whatever the key names.
+COMMAND = """
+import os, resource, sys, time
+key = os.environ["ONCE_KEY"]
+sys.stdout.buffer.write(bytes(5000000))
+sys.stdout.flush()
+open(f"{key}-began", "w")
+while not os.path.exists(f"{key}-go"): time.sleep(0.02)
+exited, alive = os.pipe()
+if "nothing" not in key and os.fork() == 0:
+    for name, descriptor in (("output", 1), ("errors", 2), ("lock", 100)):
+        if name not in key: os.close(descriptor)
+    if "marks" not in key:
+        resource.setrlimit(resource.RLIMIT_FSIZE, (9999, 9999))
+        del os.environ["ONCE_ATTEMPTS"]
+    os.close(alive)
+    os.read(exited, 1)
+    os.execvp("sh", ["sh", "-c", f"sleep 0.3; touch {key}-sent"])
+os._exit(7)
+"""
+
+
+def expect_only_an_unsent_order_is_freed(left, mishap):
+    key = f"{left}-{mishap}"
+    sends = left != "nothing"
+    runner = start(*RUN, key, sys.executable, "-c", COMMAND)
+    if mishap != "unread":
+        assert runner.stdout.read(5000000) == bytes(5000000), key
+    wait_until(Path(f"{key}-began").exists)
+    if mishap == "paused":
+        runner.send_signal(signal.SIGSTOP)
+    try:
+        Path(f"{key}-go").touch()
+        wait_until(lambda: not sends or Path(f"{key}-sent").exists())
+        time.sleep(1)
+    finally:
+        runner.send_signal(signal.SIGCONT)
+    code, output, errors = finish(runner)
+    assert code == (122 if sends else 7) and b"exited with 7" in errors, (key, code, errors)
+    assert output == (bytes(5000000) if mishap == "unread" else b""), key
+    assert states()[key] == ("unknown" if sends else "no-effect", "1"), key
+
+
+def test_a_request_is_freed_just_if_nothing_was_left_to_send_it():
+    helpers = product(["lock", "marks"], ["output", "errors", "quiet"])
+    cases = product(["nothing", *map("-".join, helpers)], ["watching", "unread", "paused"])
+    with ThreadPoolExecutor(7) as pool:
+        runs = [pool.submit(expect_only_an_unsent_order_is_freed, *case) for case in cases]
+    failures = [run.exception() for run in runs if run.exception()]
+    assert not failures, failures
 
 
 run_tests(globals())

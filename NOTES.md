@@ -1,10 +1,7 @@
 # Notes
 
 ## Open questions about the spec
-- Should a `--no-effect-on` status free a request whose command has left a process running? The ticket
-  makes no exception, but that process may still send the order, and rules 1, 3 and 7 come first. So
-  unless it ends within 250 ms, that's a doubtful exit: the runner exits with 122, and the attempt is
-  stranded, and then unknown.
+None.
 
 ## Rules that must always hold
 1. My command runs at most once for a key, however many callers send it and whatever crashes.
@@ -23,6 +20,8 @@
 12. `check` never runs a request's command.
 13. An attempt that exits with a status in its own caller's `--no-effect-on` never completes.
 14. A duplicate's `--no-effect-on` never changes a result, or frees an earlier attempt to run again.
+15. An exit status never frees a request whose command left a process running for over a quarter of a
+    second, if that process has the lock or a mark.
 
 ## Other rules
 - The command gets no descriptors of its caller's, since what came through one, as from `<(...)`,
@@ -36,7 +35,8 @@
   the command answers SIGTERM. Nor is it if /proc can't be searched for the attempt's processes. In both
   cases the runner exits with 122.
 - An attempt has timed out unless its runner saw it end before the limit. So it has if the command has
-  exited but its output is still open, or if the runner was paused until after the limit.
+  exited but its output is still open, if a `--no-effect-on` status is still waiting for a process to
+  end, or if the runner was paused until after the limit.
 - A process is an attempt's if it has descriptor 100 or one of the two marks that README.md describes.
   If the state depends on /proc, and that can't be read or doesn't show the caller itself, the call
   fails with 125.

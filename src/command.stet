@@ -6,9 +6,10 @@ import tasks
 import unix
 import ./history { Doubt, Request }
 import ./input { Input }
+import ./leftovers { Finding }
 import ./recording { Chunk, Recorder, Stream }
 import ./statuses { Statuses }
-import ./store { AttemptFiles }
+import ./store { Slot }
 import ./survivors
 
 // How long a command has between SIGTERM and SIGKILL once its runner has died, or its time is up.
@@ -44,7 +45,9 @@ pub fn execute(
   request: Request,
   given: Input,
   terms: Terms,
-  files: AttemptFiles,
+  slot: Slot,
+  attempt_id: Str,
+  take lock: io.File,
   edit recorder: Recorder,
 ) -> Ending {
   proved require request.input_digest == given.digest
@@ -80,13 +83,19 @@ pub fn execute(
   claim if result is :doubtful(:exited(status), _) {
     last exec.wait_for_end returned :exited(code)
       and code == status
-      and any list in terms.unknown_on { list.has(status) }
+      and ((any list in terms.unknown_on { list.has(status) })
+        or any list in terms.no_effect_on { list.has(status) })
   }
 
-  // A status that's listed as meaning no effect neither completes it nor is put in doubt here, and
-  // no other status means that.
-  claim if result is :exited(status) | :doubtful(:exited(status), _) {
+  // A status that's listed as meaning no effect never completes it, is only put in doubt by what
+  // the command left, and no other status means that.
+  claim if result is :exited(status) {
     every list in terms.no_effect_on { not list.has(status) }
+  }
+
+  claim if result is :doubtful(:exited(status), _) {
+    (every list in terms.no_effect_on { not list.has(status) })
+      or leftovers.objection returned some(_)
   }
 
   claim if result is :no_effect(status, _) {
@@ -95,14 +104,33 @@ pub fn execute(
       and any list in terms.no_effect_on { list.has(status) }
   }
 
+  // That also takes a search which found the lock free and no process left.
+  claim if result is :no_effect(_, _) {
+    last Slot.is_locked(_, attempt_id) returned false
+      and last survivors.find(attempt_id, _) returned none
+  }
+
+  // It found that in time, or else the command left nothing at all.
+  claim if result is :no_effect(_, _) {
+    last leftovers.search(_, attempt_id, since) returned finding
+      and last leftovers.last_seen_running returned running_at
+      and since == running_at
+      and (finding is :ended_in_time or leftovers.reap_until_canceled returned true)
+  }
+
   // No status counts once any of its processes has been told to stop.
   claim if result is :exited(_) | :no_effect(_, _) {
     Exec.signal never called and ProcessControl.signal never called
   }
 
+  if not terms.no_effect_on.is_empty() { leftovers.adopt() }
+
   // This comes first, or a runner that's held up as the command starts would give it longer.
-  deadline = Clock.monotonic() + terms.timeout
-  child = match start(request, given, files) catch e { return :not_started(125, "{e}") } {
+  began = Clock.monotonic()
+  deadline = began + terms.timeout
+  child = match start(request, given, attempt_id, lock) catch e {
+    return :not_started(125, "{e}")
+  } {
     :started(started) => started
     :not_runnable => return :not_started(126, "it isn't a program")
     :failed(:missing) => return :not_started(127, "no such program")
@@ -113,18 +141,30 @@ pub fn execute(
     :failed(cause) => return :not_started(126, "{cause}")
   }
 
-  ((lost, end), was_stopped) = tasks.race(
-    () => {
-      recorded = record_streams(child, edit recorder)
-      (recorded, wait_for_end(child, files.id, deadline))
-    },
-    () => stop_at(deadline, child, files.id),
-  )
-  if was_stopped { return in_doubt(:timed_out, lost) }
+  // From now on the lock shows whether anything else has it. The runner's hold keeps others off.
+  _ = take lock
 
-  match end else return in_doubt(:timed_out, lost) {
-    :exited(code) if terms.no_effect_on.any(list => list.has(u8(code))) =>
-      :no_effect(u8(code), "the command exited with {code}{loss_note(lost)}")
+  output = Exec.stream(child, :output) else panic("the output is a pipe")
+  errors = Exec.stream(child, :error) else panic("the errors are a pipe")
+  ((lost, (end, left), is_in_time), was_stopped, left_nothing) = tasks.race(
+    () => {
+      (recorded, exit) = tasks.all(
+        () => record_streams(output, errors, edit recorder),
+        () => wait_for_exit(child, terms, slot, attempt_id, began),
+      )
+      (recorded, exit, has_met_deadline(attempt_id, deadline))
+    },
+    () => stop_at(deadline, child, attempt_id),
+    () => leftovers.reap_until_canceled(child),
+  )
+  if was_stopped or not is_in_time { return in_doubt(:timed_out, lost) }
+
+  match end {
+    :exited(code) if left is some(finding) => {
+      reason = "the command exited with {code}{loss_note(lost)}"
+      why = leftovers.objection(finding, left_nothing) else return :no_effect(u8(code), reason)
+      :doubtful(:exited(u8(code)), "{reason}, but {why}")
+    }
     :exited(code) if terms.unknown_on.any(list => list.has(u8(code))) =>
       in_doubt(:exited(u8(code)), lost)
     :exited(code) => if lost is some(reason) {
@@ -137,18 +177,43 @@ pub fn execute(
   }
 }
 
-// Returns none if the command's end wasn't seen before the deadline. It then also waits for the
-// attempt's other processes, so that they're still stopped.
-fn wait_for_end(child: exec.Child, attempt_id: Str, deadline: MonotonicTime) -> exec.StopResult? {
-  claim if result is not none { last Clock.monotonic returned now and now < deadline }
+// Returns how the command ended, and what it left if its status is listed as meaning no effect.
+// That's timed from its exit, however long its output stays open.
+fn wait_for_exit(
+  child: exec.Child,
+  terms: Terms,
+  slot: Slot,
+  attempt_id: Str,
+  began: MonotonicTime,
+) -> (exec.StopResult, Finding?) {
+  claim (result.1 is not none)
+    == (result.0 is :exited(code) and terms.no_effect_on.any(list => list.has(u8(code))))
 
+  if terms.no_effect_on.is_empty() { return (exec.wait_for_end(child), none) }
+
+  running_at = leftovers.last_seen_running(child, began)
   end = exec.wait_for_end(child)
-  if Clock.monotonic() < deadline { return end }
+  :exited(code) = end else return (end, none)
+  if not terms.no_effect_on.any(list => list.has(u8(code))) { return (end, none) }
+
+  finding = leftovers.search(slot, attempt_id, running_at) catch e {
+    Finding.may_be_running("the search for its processes failed: {e}")
+  }
+
+  (end, finding)
+}
+
+// Once the deadline has passed, this waits for the attempt's other processes, so that they're still
+// stopped.
+fn has_met_deadline(attempt_id: Str, deadline: MonotonicTime) -> Bool {
+  claim if result { last Clock.monotonic returned now and now < deadline }
+
+  if Clock.monotonic() < deadline { return true }
 
   var survivor: Int? = none
   loop {
-    survivor = try (survivors.find(attempt_id, survivor) catch _ { none })
-    if tasks.sleep(search_pause) is not :woke { return none }
+    survivor = survivors.find(attempt_id, survivor) catch _ { none }
+    if survivor is none or tasks.sleep(search_pause) is not :woke { return false }
   }
 }
 
@@ -182,8 +247,8 @@ fn loss_note(lost: Text?) -> Text {
   if lost is some(reason) { ", and its output wasn't recorded: {reason}" } else { "" }
 }
 
-fn start(request: Request, given: Input, files: AttemptFiles) -> exec.StartResult {
-  shared_lock = descriptor_of(files.lock)
+fn start(request: Request, given: Input, attempt_id: Str, lock: io.File) -> exec.StartResult {
+  shared_lock = descriptor_of(lock)
   stdin = if given.file is some(file) { some(descriptor_of(file)) } else { none }
   options = exec.Start {
     input: if stdin is some(file) { :conn(file.id()) } else { :discard },
@@ -191,9 +256,9 @@ fn start(request: Request, given: Input, files: AttemptFiles) -> exec.StartResul
     error: :pipe,
     env: [
       exec.Variable { name: "ONCE_KEY", value: request.key },
-      survivors.marking_variable(files.id),
+      survivors.marking_variable(attempt_id),
     ],
-    limits: survivors.marking_limits(files.id),
+    limits: survivors.marking_limits(attempt_id),
     // If this process dies, the command's whole tree is stopped, and keeps the lock until it's
     // gone. So no check can report "no effect" while the effect may still come.
     group: :tree_until_exit,
@@ -215,11 +280,9 @@ fn descriptor_of(file: io.File) -> net.Conn {
 
 // Reads both streams to their ends, and returns why any of it was lost. It reads on after a failed
 // write, since a full disk is no reason to stop an order halfway.
-fn record_streams(child: exec.Child, edit recorder: Recorder) -> Text? {
+fn record_streams(output: net.ConnId, errors: net.ConnId, edit recorder: Recorder) -> Text? {
   claim if result is none { Recorder.add never failed }
 
-  output = Exec.stream(child, :output) else panic("the output is a pipe")
-  errors = Exec.stream(child, :error) else panic("the errors are a pipe")
   var open: List<Stream> = [:output, :error], lost: Text? = none
   while not open.is_empty() {
     invariant if lost is none { Recorder.add never failed }

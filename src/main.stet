@@ -19,14 +19,14 @@ import ./survivors
 
 // The command is only executed by the process that has just created its start entry, and for the
 // request that the entry names.
-claim before command.execute(request, _, _, files, _) {
+claim before command.execute(request, attempt_id: id) {
   last store.Slot.append(_, _, event) returned some(_)
     and event is :started(attempt)
     and attempt.request == request
-    and attempt.id == files.id
+    and attempt.id == id
 }
 
-claim before command.execute(_, _, _, _, _) { not command.execute called }
+claim before command.execute { not command.execute called }
 claim never uses programs except [command.execute, settle.ask, playback.Playback.write_errors]
 
 // An exit status only frees the attempt that this very call ran, and only once it has found that
@@ -34,8 +34,8 @@ claim never uses programs except [command.execute, settle.ask, playback.Playback
 claim before store.Slot.append(_, known, event) {
   if event is :no_effect(:exit_status(_)) {
     known.latest() is some(:started(attempt))
-      and last command.execute(_, _, _, files, _) returned :no_effect(_, _)
-      and files.id == attempt.id
+      and last command.execute(attempt_id: id) returned :no_effect(_, _)
+      and id == attempt.id
       and last store.Slot.is_locked(_, attempt.id) returned false
       and last survivors.find(attempt.id, _) returned none
   }

@@ -1,5 +1,5 @@
 // These tests run the real main on a simulated machine, where `send` is the command with an effect.
-import exec { Script }
+import exec { Orphan, Script }
 import sim
 import tasks
 import server/scenarios {
@@ -1441,6 +1441,20 @@ test "a process that's only finishing is waited for, while the runner keeps the 
     expect runner.stdout() == sent.stdout and listed() == ["a | running | 1 | send"]
     remove_file("/proc/77/stat")
     expect runner.wait_for_exit(50ms) == 3 and listed() == ["a | no-effect | 1 | send"]
+  })
+}
+
+test "a runner that's paused as its command exits only frees the request if nothing was left" {
+  has_helper = each(false, true)
+  with_once(() => {
+    runner = start_command("run -n --no-effect-on 3 a send")
+    wait(900ms)
+    runner.signal(:stop)
+    wait(1s)
+    if has_helper { Exec.orphans.push(Orphan { pid: 77 }) }
+    runner.signal(:cont)
+    expect runner.wait_for_exit(1m) == if has_helper { 122 } else { 3 }
+    expect listed() == ["a | {if has_helper { "unknown" } else { "no-effect" }} | 1 | send"]
   })
 }
 

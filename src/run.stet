@@ -1,6 +1,5 @@
 // Answers one request: runs it, follows whoever is running it, or replays its result.
 import io
-import tasks
 import ./command { Ending, Terms }
 import ./history { Attempt, Completion, Event, History, Request, SavedCheck, Seal }
 import ./input { Input }
@@ -10,11 +9,6 @@ import ./recording { Player, Recorder }
 import ./settle
 import ./store { AttemptFiles, Slot }
 import ./survivors
-
-// A helper such as `tee` closes its output just before it exits, and so gets this long to finish.
-// It's short, since the command's exit status says nothing of what a helper goes on to do.
-const time_to_exit = 250ms
-const search_pause = 10ms
 
 // Returns the exit status for the caller.
 pub fn answer(slot: Slot, request: Request, given: Input, check: Text?, terms: Terms) -> u8 {
@@ -29,7 +23,7 @@ pub fn answer(slot: Slot, request: Request, given: Input, check: Text?, terms: T
   }
 
   // An attempt that this call starts runs on this call's terms.
-  claim before command.execute(_, _, used, _, _) { identical(used, terms) }
+  claim before command.execute(terms: used) { identical(used, terms) }
 
   // It's saved with this call's check, and no earlier attempt's.
   claim before Slot.append(_, _, event) {
@@ -192,7 +186,7 @@ fn try_to_run(
 
   // The runner's caller follows the recording as any duplicate does. So if it stops reading or goes
   // away, that affects neither the command nor the duplicates.
-  var held = some(files)  // The lock goes when the recording ends, however long the printing takes.
+  var held = some(files)  // The hold goes when the recording ends, however long the printing takes.
   (ending, recorded) = live.print_during(() => {
     record(slot, started, request, given, terms, held.take() else panic("this is called once"))
   })
@@ -247,14 +241,8 @@ fn record(
   }
 
   var recorder = Recorder.new(files.output)
-  var ending = command.execute(request, given, terms, files, edit recorder)
-  if ending is :no_effect(status, reason) {
-    // This shows whether anything else has the lock. The runner's hold still keeps others off.
-    _ = take files.lock
-    leftover = leftover_of(slot, files.id) catch e { "the search for its processes failed: {e}" }
-    if leftover is some(why) { ending = :doubtful(:exited(status), "{reason}, but {why}") }
-  }
-
+  var ending =
+    command.execute(request, given, terms, slot, files.id, take files.lock, edit recorder)
   save_ending(slot, started, files.id, ending, recorder) catch e {
     ending = :cut_off(match ending {
       :doubtful(_, reason) | :no_effect(_, reason) => "{reason}, but that couldn't be saved: {e}"
@@ -263,22 +251,6 @@ fn record(
   }
 
   (ending, recorder.written())
-}
-
-// Says what may still have the attempt's effect, whatever its command's exit status was. Returns
-// none once none of its processes is left.
-fn leftover_of(slot: Slot, attempt_id: Str) -> Text? {
-  deadline = Clock.monotonic() + time_to_exit
-  loop {
-    is_locked = slot.is_locked(attempt_id)
-    survivor = survivors.find(attempt_id)
-    if not is_locked and survivor is none { return none }
-
-    if Clock.monotonic() >= deadline or tasks.sleep(search_pause) is not :woke {
-      process = if survivor is some(pid) { "process {pid}" } else { "a process" }
-      return "it left {process} running"
-    }
-  }
 }
 
 fn save_ending(slot: Slot, started: History, attempt_id: Str, ending: Ending, recorder: Recorder) {
@@ -292,7 +264,7 @@ fn save_ending(slot: Slot, started: History, attempt_id: Str, ending: Ending, re
     :cut_off(_) => return
   }
 
-  // Nobody else adds an entry while this process holds the attempt's lock.
+  // Nobody else adds an entry while this process holds the attempt.
   _ = slot.append(started, outcome)
     else fail io.error(slot.entry_path(started.entries.size + 1), :exists)
 }

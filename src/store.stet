@@ -4,8 +4,8 @@
 //                        processes that saw the same history, just one can add to it.
 //   1.saved, ...         Empty. Each says that its entry was saved, so that a lost one is missed.
 //   ID.output            An attempt's recorded output.
-//   ID.lock              Locked for as long as that attempt's runner or command is alive. The
-//                        runner alone also locks its first byte, which is a separate kind of lock.
+//   ID.lock              Locked by that attempt's runner, and then for as long as its command is
+//                        alive. The runner alone locks its first byte, a separate kind of lock.
 //   ID.exited-with-N,    Empty. Says why that attempt's runner left it in doubt. That's no outcome,
 //   ID.timed-out         and only `show` goes by it, so it isn't an entry.
 //
@@ -303,8 +303,8 @@ fn lock_first_byte(file: io.File, mode: system.Lock) {
   if Disk.lock(file.handle, 0, 1, mode) is :failed(reason) { fail file.error(reason) }
 }
 
-// Whether an attempt's runner or command still holds its lock. The kernel releases that however
-// they end, and nobody takes it again.
+// Whether an attempt's lock is still held, by its command or a runner that's about to start it. The
+// kernel releases that however they end, and nobody takes it again.
 pub fn Slot.is_locked(self, attempt_id: Str) -> Bool {
   claim if succeeds and not result {
     any io.open(path) returned opened {

@@ -34,6 +34,16 @@ def test_a_duplicate_that_calls_while_the_helper_runs_sends_nothing():
     assert states()["k"] == ("unknown", "1") and b"exited with 7" in once("show", "k")[1]
 
 
+def test_a_helper_that_floods_the_output_is_noticed():
+    code, _, errors = once(*RUN, "flood", "sh", "-c", "timeout 0.5 yes & exit 7")
+    assert code == 122 and b"exited with 7, but" in errors, errors
+
+
+def test_one_helper_can_wait_for_another_to_go():
+    line = "sleep 0.3 & timeout 20 tail -s 0.05 --pid=$! -f /dev/null && echo gone & exit 3"
+    assert once(*RUN, "waits", "sh", "-c", line) == (3, b"gone\n", b"")
+
+
 # Prints, and exits with 7 when it's told to. Unless its key says that it leaves nothing, a helper
 # sends the order 0.3 s after that, and until then keeps whatever the key names.
 COMMAND = """

@@ -1516,3 +1516,21 @@ test "whatever fails, a status that means no effect never completes, and that fi
     if result.exit_code is 1 | 3 { expect listed() == ["a | no-effect | 1 | send"] }
   })
 }
+
+fn descriptor_refusal(path: Str) -> CommandResult {
+  refusal(121, "refused: the command can't get your descriptors, so use standard input for {path}")
+}
+
+test "a command that names one of its caller's descriptors is refused, and its key stays free" {
+  (words, path) = each(
+    ("send -d @/dev/fd/13", "/dev/fd/13"),
+    ("send '/dev/fd/2,file=@/proc/self/fd/3;type=text/plain'", "/proc/self/fd/3"),
+    ("/dev/fd/63", "/dev/fd/63"),
+  )
+
+  with_once(() => {
+    expect run_command("run -n d {words}") == descriptor_refusal(path)
+    expect listed() == [] and Exec.calls == []
+    expect run_command("run d send /dev/fd/0", input: "order\n") == sent
+  })
+}

@@ -24,8 +24,9 @@ None.
     second, if that process has the lock or a mark.
 
 ## Other rules
-- The command gets no descriptors of its caller's, since what came through one, as from `<(...)`,
-  could be neither compared nor replayed. Descriptor 100 is its attempt's lock.
+- Descriptor 100 is the command's share of its attempt's lock.
+- Naming a descriptor only keeps an attempt from starting. One that an earlier release started is still
+  followed, checked and settled. A check's line may name one.
 - Variables whose names begin with `STET_` don't reach the command.
 - A key stays tied to its arguments and input even after an attempt that had no effect.
 - An attempt lasts until the command has exited and its output and errors have closed. Any exit

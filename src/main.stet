@@ -5,11 +5,12 @@ import settings
 import system
 import ./checks
 import ./command { Terms }
+import ./descriptors
 import ./history { Request, Substitute }
 import ./input
 import ./inspect
 import ./playback
-import ./problem { Problem, Stranded }
+import ./problem { NamesDescriptor, Problem, Stranded }
 import ./retire
 import ./run
 import ./settle
@@ -28,6 +29,11 @@ claim before command.execute(request, attempt_id: id) {
 
 claim before command.execute { not command.execute called }
 claim never uses programs except [command.execute, settle.ask, playback.Playback.write_errors]
+
+// No attempt is started, and so no key is tied, for a command that names a descriptor.
+claim before store.Slot.append(_, _, event) {
+  if event is :started(attempt) { descriptors.named_in(attempt.request.command) is none }
+}
 
 // An exit status only frees the attempt that this very call ran, and only once it has found that
 // attempt's lock free, and none of its processes.
@@ -271,6 +277,7 @@ fn main() -> u8 {
       cli.Error(usage) => cli.report(usage)
       settings.Invalid(setting) => problem.report(2, "{setting}")
       Problem(refusal) => problem.report(refusal.exit_code, refusal.message)
+      NamesDescriptor(named) => problem.report(problem.refused_exit_code, named.message())
       Stranded(attempt) => problem.report(Problem.unknown.exit_code, attempt.message())
       SetAside(key) => problem.report(Problem.retired.exit_code, "refused: {key}")
       Damaged(file) => problem.report(problem.broken_exit_code, "{file}")

@@ -3,6 +3,7 @@
 import io
 import system
 
+pub const refused_exit_code: u8 = 121
 pub const broken_exit_code: u8 = 125
 
 pub table Problem     | exit_code: u8 | message: Str {
@@ -31,6 +32,13 @@ pub data Stranded { pid: Int? }
 pub fn Stranded.message(self) -> Text {
   process = if @pid is some(pid) { "process {pid}" } else { "one of its processes" }
   "the attempt is stranded: its runner has gone, but {process} is still running"
+}
+
+// The command names this descriptor of its caller's.
+pub data NamesDescriptor { path: Text }
+
+pub fn NamesDescriptor.message(self) -> Text {
+  "refused: the command can't get your descriptors, so use standard input for {@path}"
 }
 
 // Prints the message on standard error, and returns the code.

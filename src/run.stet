@@ -1,10 +1,11 @@
 // Answers one request: runs it, follows whoever is running it, or replays its result.
 import io
 import ./command { Ending, Terms }
+import ./descriptors
 import ./history { Attempt, Completion, Event, History, Request, SavedCheck, Seal }
 import ./input { Input }
 import ./playback { Playback }
-import ./problem { Problem }
+import ./problem { NamesDescriptor, Problem }
 import ./recording { Player, Recorder }
 import ./settle
 import ./store { AttemptFiles, Slot }
@@ -175,6 +176,8 @@ fn try_to_run(
       last io.real_path(path) returned found and path == working_folder() and found == folder
     }
   }
+
+  if descriptors.named_in(request.command) is some(path) { fail NamesDescriptor { path } }
 
   files = slot.prepare_attempt()
   attempt = Attempt { request, id: files.id, check: check.map(line => check_here(line)) }

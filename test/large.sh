@@ -23,6 +23,16 @@ code=0
 cmp in out
 grep -q 'no effect' err
 
+# A descriptor is found at the very end of 1 MB of arguments that nearly name one.
+word=$(yes /dev/fd/2 | head -n 14000 | tr -d '\n')
+set -- "$word" "$word" "$word" "$word" "$word" "$word" "$word" "$word"
+"$PROGRAM" run -n near true "$@"
+code=0
+"$PROGRAM" run -n named true "$@" "${word}0" 2> err || code=$?
+[ "$code" = 121 ]
+grep -q '/dev/fd/20$' err
+"$PROGRAM" retire --forget near > out
+
 "$PROGRAM" retire refused > out
 "$PROGRAM" retire large > out
 [ "$(du -sk keys | cut -f1)" -lt 1000 ]

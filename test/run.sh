@@ -27,6 +27,13 @@ cmp in out && cmp in err || fail "the replay differs"
 echo other | expect_exit 121 run bytes sh -c "$copy"
 expect_file effects ran
 
+# The command would get nothing through <(...), so it's refused, and the key stays free.
+code=0
+bash -c '"$PROGRAM" run -n body cat <(echo body)' > out 2> err || code=$?
+[ "$code" = 121 ] && grep -q 'standard input for /dev/fd/63' err || fail "<(...) gave $code: $(cat err)"
+echo order | expect_exit 0 run body cat /dev/fd/0
+expect_file out order
+
 # The streams keep their order when they share a file.
 for _ in 1 2; do
   "$PROGRAM" run order sh -c 'echo a; sleep 0.3; echo b >&2; sleep 0.3; echo c' > both 2>&1

@@ -1,12 +1,14 @@
 #!/usr/bin/env python3
 """Operators whose readers are behind, with the built program, $PROGRAM."""
 import fcntl
+import hashlib
 import os
 import subprocess
 import time
 from concurrent.futures import ThreadPoolExecutor
+from pathlib import Path
 
-from calls import PIPE, finish, once, run_tests, start
+from calls import PIPE, finish, once, run_tests, start, wait_until
 
 PROGRAM = os.environ["PROGRAM"]
 
@@ -51,6 +53,75 @@ def test_others_go_on_while_retiring_2500_keys_is_stalled():
     finally:
         code, output, _ = finish(retirer)
     assert code == 0 and sorted(output.decode().split()) == sorted(keys)
+
+
+def full_pipe():
+    reader, writer = os.pipe()
+    os.write(writer, bytes(fcntl.fcntl(writer, fcntl.F_GETPIPE_SZ)))
+    return reader, writer
+
+
+def is_unlocked(folder):
+    descriptor = os.open(folder, os.O_RDONLY)
+    try:
+        fcntl.flock(descriptor, fcntl.LOCK_EX | fcntl.LOCK_NB)
+        return True
+    except BlockingIOError:
+        return False
+    finally:
+        os.close(descriptor)
+
+
+def expect_nothing_is_locked_while_stalled(number, line):
+    """Nobody waits for anything but a folder's lock, which this takes as the strictest call would."""
+    root = Path(f"stalled-{number}")
+    folder = ["--dir", root]
+    once(*folder, "run", "done", "sh", "-c", "echo out; echo error >&2")
+    once(*folder, "run", "loud", "sh", "-c", "echo error >&2")
+    once(*folder, "run", "--check", "echo happened", "--unknown-on", "1", "lost", "false")
+    if "damaged" in line:
+        once(*folder, "run", "damaged", "true")
+        Path(root, hashlib.sha256(b"damaged").hexdigest(), "1.json").write_text("junk")
+
+    reader, writer = full_pipe()
+    words = [PROGRAM, *folder, *line.split("#")[0].split()]
+    operator = subprocess.Popen(words, stdin=subprocess.DEVNULL, stdout=writer, stderr=writer)
+    os.close(writer)
+    with open(reader, "rb") as stream:
+        try:
+            time.sleep(1)
+            wait_until(lambda: all(map(is_unlocked, [root, *root.glob("?" * 64)])), 10, line)
+            assert operator.poll() is None, line
+        finally:
+            stream.read()
+            operator.wait(60)
+
+
+def test_no_operators_command_keeps_a_lock_while_it_waits_for_its_reader():
+    lines = [
+        "list",
+        "list --unknown",
+        "list # damaged",
+        "show done",
+        "show damaged",
+        "show --output done",
+        "show --output loud",
+        "check lost",
+        "check done",
+        "check --all",
+        "settle done happened",
+        "retire done",
+        "retire lost",
+        "retire --forget done",
+        "retire --older-than 0s",
+        "retire --older-than 0s --forget",
+        "retire --older-than 1h # damaged",
+        "retire --damaged",
+    ]
+    with ThreadPoolExecutor(len(lines)) as pool:
+        runs = [pool.submit(expect_nothing_is_locked_while_stalled, *case) for case in enumerate(lines)]
+    failures = [run.exception() for run in runs if run.exception()]
+    assert not failures, failures
 
 
 run_tests(globals())

@@ -22,6 +22,7 @@ None.
 14. A duplicate's `--no-effect-on` never changes a result, or frees an earlier attempt to run again.
 15. An exit status never frees a request whose command left a process running for over a quarter of a
     second, if that process has the lock or a mark.
+16. No operator's command keeps another call waiting because its own reader is behind.
 
 ## Other rules
 - Descriptor 100 is the command's share of its attempt's lock.
@@ -60,7 +61,9 @@ None.
 - If the disk fills or fails, the command still runs to its end, and the outcome is unknown. A
   `--no-effect-on` status still counts if only output was lost, and the runner then says that it was.
 - A request's age counts from its outcome. `retire --older-than` passes over a key that's in use,
-  and stops with 141 if its reader goes away.
+  and stops with 141 if its reader goes away. It prints each key before it retires the next.
+- A key is in use while `run` is answering it or a check is running for it, even if that's waiting to
+  write. It isn't while `show` prints, and `show --output` prints all of a recording that's retired meanwhile.
 - Retiring keeps a key's history, with its command line, its saved checks, why an attempt was in doubt
   and any output that a settlement supplied.
 - A key can have at most 131,062 bytes, since Linux has to pass it in `ONCE_KEY`.

@@ -19,7 +19,7 @@ fn verdict_in(settled: History) -> Report {
   if settled.latest() is some(:no_effect(_)) { :no_effect } else { :happened }
 }
 
-pub fn one(slot: Slot, line: Text?, timeout: Duration) {
+pub fn one(take slot: Slot, line: Text?, timeout: Duration) {
   // It never runs a request's command.
   claim never uses programs except [settle.ask]
 
@@ -31,6 +31,7 @@ pub fn one(slot: Slot, line: Text?, timeout: Duration) {
   check: Check = if line is some(given) { :given(given) } else { :saved }
   known = settle.unknown_request(slot)
   settled = settle.by_check(slot, known, check, timeout) else fail Problem.not_unknown
+  slot.release()
   io.write_stdout("{verdict_in(settled).word}\n")
 }
 

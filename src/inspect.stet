@@ -62,7 +62,7 @@ fn row(view: View) -> Row {
 }
 
 // Prints a request and all that has happened to it.
-pub fn show(slot: Slot) {
+pub fn show(take slot: Slot) {
   view = slot.look()
   request = view.history.request() else fail Problem.no_such_key
   var text = """
@@ -85,14 +85,16 @@ pub fn show(slot: Slot) {
     if entry.event is :started(attempt) { text.add(details(attempt, doubts.get(attempt.id))) }
   }
 
+  slot.release()
   io.write_stdout(text)
 }
 
 // Prints whatever the latest attempt recorded, even if it was interrupted.
-pub fn show_output(slot: Slot) {
+pub fn show_output(take slot: Slot) {
   known = slot.read()
   if known.latest() is some(:retired) { fail Problem.retired }
   var recorded = Playback.open(slot, known.latest_attempt() else fail Problem.no_such_key)
+  slot.release()  // The recording is open, and so outlasts a retirement.
   if known.latest() is some(:completed(completion)) {
     _ = recorded.finish(completion)
   } else {

@@ -57,11 +57,24 @@ claim before store.Slot.append(_, known, event) {
 
 // Entries are only made by `append`, and a key's files are only discarded by retiring it.
 claim never uses io.save_new except [store.Slot.append]
-claim never uses io.remove except [store.Slot.abandon_attempt, retire.by_key, retire.by_age]
+
+claim never uses io.remove except [
+  store.Slot.abandon_attempt,
+  retire.retire_key,
+  retire.retire_if_due,
+]
+
 claim never uses io.rename except [store.Slot.forget]
 claim never uses io.remove_tree except [store.Slot.forget]
-claim never uses store.Slot.forget except [retire.by_key, retire.by_age]
-claim never uses store.Slot.set_aside except [retire.set_aside_damaged]
+claim never uses store.Slot.forget except [retire.retire_key, retire.retire_if_due]
+claim never uses store.Slot.set_aside except [retire.set_aside_if_damaged]
+
+// Only these keep everyone out of a key, and they print nothing, so no reader can prolong that.
+claim never uses store.open_alone except [
+  retire.retire_key,
+  retire.retire_if_due,
+  retire.set_aside_if_damaged,
+]
 
 // Runs a command at most once for each request key.
 data Once {

@@ -1,6 +1,7 @@
 // Retires keys whose outcome is known. A retired key loses its recorded output and refuses every
 // later call, unless it's also forgotten. A damaged key can't be retired, so it's set aside.
 import io
+import system { Stdout }
 import ./history { History }
 import ./inspect
 import ./problem { Problem }
@@ -21,7 +22,15 @@ spec fn may_discard(slot: Slot) -> Bool {
     and known.latest() is not none | some(:started(_))
 }
 
-pub fn by_key(root: Path, key: Str, forgets: Bool) {
+// Printing may wait for a reader, so it's only done once the key's lock has been released.
+fn print_line(line: Text?) {
+  if line is some(text) { io.write_stdout("{text}\n") }
+}
+
+pub fn by_key(root: Path, key: Str, forgets: Bool) { print_line(retire_key(root, key, forgets)) }
+
+fn retire_key(root: Path, key: Str, forgets: Bool) -> Text? {
+  claim never uses Stdout
   claim before Slot.remove_attempt_files(target, _) { may_discard(target) }
   claim before Slot.forget(target, _, _) { forgets and may_discard(target) }
 
@@ -37,17 +46,20 @@ pub fn by_key(root: Path, key: Str, forgets: Bool) {
 
 // Retires each key that's due and isn't in use. Returns false if some couldn't be read or changed.
 pub fn by_age(root: Path, age: Duration, forgets: Bool) -> Bool {
+  now = Clock.now()
+  store.each_name(root, name => print_line(retire_if_due(root, name, now, age, forgets)))
+}
+
+fn retire_if_due(root: Path, name: Str, now: Moment, age: Duration, forgets: Bool) -> Text? {
+  claim never uses Stdout
   claim before Slot.remove_attempt_files(target, _) { may_discard(target) }
   claim before Slot.forget(target, _, _) { forgets and may_discard(target) }
 
-  now = Clock.now()
-  store.each_name(root, name => {
-    // Looking first spares the keys that aren't due from being locked, or waited for.
-    if not looks_due(root, name, now, age) { return }
-    slot = (store.open_alone(root, name) catch InUse(_) { none }) else return
-    known = slot.read()
-    if is_due(known, now, age) { retire(root, slot, known, forgets) }
-  })
+  // Looking first spares the keys that aren't due from being locked, or waited for.
+  if not looks_due(root, name, now, age) { return none }
+  slot = try (store.open_alone(root, name) catch InUse(_) { none })
+  known = slot.read()
+  if is_due(known, now, age) { retire(root, slot, known, forgets) } else { none }
 }
 
 fn looks_due(root: Path, name: Str, now: Moment, age: Duration) -> Bool {
@@ -55,8 +67,9 @@ fn looks_due(root: Path, name: Str, now: Moment, age: Duration) -> Bool {
   is_due(slot.read(), now, age)
 }
 
-// Prints the key, unless there was nothing new to do. It also finishes an interrupted retirement.
-fn retire(root: Path, slot: Slot, known: History, forgets: Bool) {
+// Returns the key to print, unless there was nothing new to do. It also finishes an interrupted
+// retirement.
+fn retire(root: Path, slot: Slot, known: History, forgets: Bool) -> Text? {
   proved require known.latest() is some(:completed(_) | :happened(_, _) | :no_effect(_) | :retired)
 
   was_retired = known.latest() is some(:retired)
@@ -71,12 +84,18 @@ fn retire(root: Path, slot: Slot, known: History, forgets: Bool) {
   if forgets { slot.forget(root, retired) }
 
   request = known.request() else panic("a history begins with a start")
-  if forgets or not was_retired { io.write_stdout("{inspect.key_text(request.key)}\n") }
+  if forgets or not was_retired { inspect.key_text(request.key) } else { none }
 }
 
 // Sets aside each damaged key that isn't in use, and prints its folder's name. Returns false if
 // some couldn't be read or changed.
 pub fn set_aside_damaged(root: Path) -> Bool {
+  store.each_name(root, name => if set_aside_if_damaged(root, name) { print_line(name) })
+}
+
+fn set_aside_if_damaged(root: Path, name: Str) -> Bool {
+  claim never uses Stdout
+
   // A key is only set aside if it was found damaged, and not stranded, with everyone else kept out.
   claim before Slot.set_aside(target, _) {
     (any store.open_alone returned some(alone) { identical(alone, target) })
@@ -86,14 +105,12 @@ pub fn set_aside_damaged(root: Path) -> Bool {
       and identical(searched, target)
   }
 
-  store.each_name(root, name => {
-    // Looking first spares the sound keys from being locked, or waited for.
-    if not looks_damaged(root, name) { return }
-    slot = (store.open_alone(root, name) catch InUse(_) { none }) else return
-    if not slot.is_damaged() or slot.may_be_stranded() { return }
-    slot.set_aside(root)
-    io.write_stdout("{name}\n")
-  })
+  // Looking first spares the sound keys from being locked, or waited for.
+  if not looks_damaged(root, name) { return false }
+  slot = (store.open_alone(root, name) catch InUse(_) { none }) else return false
+  if not slot.is_damaged() or slot.may_be_stranded() { return false }
+  slot.set_aside(root)
+  true
 }
 
 fn looks_damaged(root: Path, name: Str) -> Bool {

@@ -39,6 +39,9 @@ pub SetAside is Shown {
 // A key's folder, which stays in place until this is dropped.
 pub type Slot { pub readonly name: Text, path: Path, lock: io.Lock }
 
+// An operator's command calls this before it prints, so that a slow reader keeps nobody waiting.
+pub fn Slot.release(take self) { _ = take self }
+
 pub fn name_of(key: Str) -> Text { codec.hex(sha256.sha256(system.raw_name_bytes(key))) }
 
 fn aside_marker_path(root: Path, name: Str) -> Path { "{root}/{name}.set-aside" }

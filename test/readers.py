@@ -55,6 +55,14 @@ def test_others_go_on_while_retiring_2500_keys_is_stalled():
     assert code == 0 and sorted(output.decode().split()) == sorted(keys)
 
 
+def test_a_recording_that_is_retired_while_it_is_shown_is_printed_whole():
+    once("run", "shown", "head", "-c", "3000000", "/dev/zero")
+    shower = start("show", "--output", "shown")
+    assert os.read(shower.stdout.fileno(), 1) == b"\0"
+    assert once("retire", "--forget", "shown") == (0, b"shown\n", b"")
+    assert finish(shower) == (0, bytes(2999999), b"")
+
+
 def full_pipe():
     reader, writer = os.pipe()
     os.write(writer, bytes(fcntl.fcntl(writer, fcntl.F_GETPIPE_SZ)))

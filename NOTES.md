@@ -23,11 +23,14 @@ None.
 15. An exit status never frees a request whose command left a process running for over a quarter of a
     second, if that process has the lock or a mark.
 16. No operator's command keeps another call waiting because its own reader is behind.
+17. Input that can't be read is never taken for no input, unless it's /dev/null or closed.
 
 ## Other rules
 - Descriptor 100 is the command's share of its attempt's lock.
 - Naming a descriptor only keeps an attempt from starting. One that an earlier release started is still
   followed, checked and settled. A check's line may name one.
+- A terminal is never read, so it counts as no input however it was opened. Telling an unreadable
+  /dev/null or a closed input takes /dev/stdin, and so /proc. Without those, they fail with 125.
 - Variables whose names begin with `STET_` don't reach the command.
 - A key stays tied to its arguments and input even after an attempt that had no effect.
 - An attempt lasts until the command has exited and its output and errors have closed. Any exit

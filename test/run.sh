@@ -78,6 +78,17 @@ expect_exit 0 run missing ./later
 for _ in 1 2; do expect_exit 122 run killed sh -c 'echo ran >> killed; kill -9 $$'; done
 expect_file killed ran
 
+# Nor had a script or a binary that couldn't start because it was open for writing.
+printf '#!/bin/sh\necho sent\n' > script
+mkdir bin && cp /bin/echo bin/echo
+for program in script bin/echo; do
+  chmod +x $program
+  expect_exit 126 run -n $program ./$program sent 3>> $program
+  expect_file out ""
+  expect_exit 0 run -n $program ./$program sent
+  expect_file out sent
+done
+
 # A listed 127 is only in doubt if the command itself exited with it.
 for _ in 1 2; do expect_exit 127 run --unknown-on 1-255 absent ./absent; done
 expect_exit 122 run --unknown-on 1-255 doubtful sh -c 'echo sending; exit 127'

@@ -2,6 +2,7 @@
 import exec { Orphan, Script }
 import sim
 import tasks
+import unix
 import server/scenarios {
   CommandResult, count_files_containing, main_host, move_clock, power_loss, read_file, remove_file,
   set_disk_fault, run_command, start_command, wait, write_file,
@@ -1605,5 +1606,29 @@ test "an earlier release's request that names a descriptor replays, but doesn't 
       == if has_completed { replayed } else { descriptor_refusal("/dev/fd/63") }
     expect listed()
       == ["a | {if has_completed { "completed" } else { "no-effect" }} | 1 | echo /dev/fd/63"]
+  })
+}
+
+// How a start can fail, with Linux's error if there was one, and whether the command may have
+// begun.
+table Mishap    | failure: system.FsError | errno: Int? | may_have_begun: Bool {
+  being_written | :busy                   | 26          | false
+  no_process    | :busy                   | 11          | false
+  bad_loader    | :other                  | 80          | false
+  not_permitted | :denied                 | 13          | false
+  too_slow      | :busy                   | none        | true
+  canceled      | :canceled               | none        | true
+  unexplained   | :other                  | none        | true
+  no_memory     | :other                  | 12          | true
+  lost_reply    | :other                  | 5           | true
+}
+
+test "a start that fails frees the request just if the command can't have begun" {
+  mishap = each(Mishap.all)
+  with_once(() => {
+    Exec.spawn.answer_next(:failed(mishap.failure))
+    FileInfo.take_cause.answer_next(mishap.errno.map(number => unix.SystemError { number }))
+    expect run_command("run a send").exit_code == if mishap.may_have_begun { 122 } else { 126 }
+    expect run_command("run a send") == if mishap.may_have_begun { unknown } else { sent }
   })
 }

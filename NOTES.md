@@ -24,6 +24,7 @@ None.
     second, if that process has the lock or a mark.
 16. No operator's command keeps another call waiting because its own reader is behind.
 17. Input that can't be read is never taken for no input, unless it's /dev/null or closed.
+18. A command that may have begun is never recorded as unable to start.
 
 ## Other rules
 - Descriptor 100 is the command's share of its attempt's lock.
@@ -32,6 +33,9 @@ None.
 - A terminal is never read, so it counts as no input however it was opened. Telling an unreadable
   /dev/null or a closed input takes /dev/stdin, and so /proc. Without those, they fail with 125.
 - Variables whose names begin with `STET_` don't reach the command.
+- A command also counts as unable to start, with 126, if the system has no room for another process, or
+  the program's loader is damaged. A start that takes over 30 seconds, or fails in a way that the system
+  doesn't explain, may have begun, and so is unknown.
 - A key stays tied to its arguments and input even after an attempt that had no effect.
 - An attempt lasts until the command has exited and its output and errors have closed. Any exit
   status that neither `--unknown-on` nor `--no-effect-on` lists, even a failing one, completes the request.

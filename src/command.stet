@@ -70,6 +70,14 @@ pub fn execute(
 
   claim if result is :not_started(_, _) { exec.start never returned :started(_) }
 
+  // Nor is it after a start that may have got that far, unless the system said that it refused it.
+  claim if result is :not_started(_, _) {
+    exec.start never returned :failed(:busy | :canceled | :other)
+      or last FileInfo.take_cause returned some(error) and is_refusal_to_start(error.number)
+  }
+
+  claim before exec.start { FileInfo.forget_causes called }
+
   // It only completes with its own exit status, and if none of its output failed to be recorded.
   claim if result is :exited(status) {
     last exec.wait_for_end returned :exited(code) and code == status and Recorder.add never failed
@@ -134,8 +142,12 @@ pub fn execute(
     :started(started) => started
     :not_runnable => return :not_started(126, "it isn't a program")
     :failed(:missing) => return :not_started(127, "no such program")
-    // After these three, the system can't tell whether it began.
+    // After these three it may have begun, unless the system's own error rules that out.
     :failed(cause) if cause is :busy | :canceled | :other => {
+      if FileInfo.take_cause(cause) is some(error) and is_refusal_to_start(error.number) {
+        return :not_started(126, "{error}")
+      }
+
       return :cut_off("its start failed midway: {cause}")
     }
     :failed(cause) => return :not_started(126, "{cause}")
@@ -175,6 +187,14 @@ pub fn execute(
     :killed(signal) => :cut_off("it was killed by signal {signal}")
     :gone | :timed_out => :cut_off("its exit wasn't seen")
   }
+}
+
+// The errors of Linux's that only come before a program begins.
+table is_refusal_to_start(errno: Int) -> Bool {
+  11   => true  // EAGAIN: there's no room for another process.
+  26   => true  // ETXTBSY: its file is open for writing.
+  80   => true  // ELIBBAD: its loader is damaged.
+  else => false
 }
 
 // Returns how the command ended, and what it left if its status is listed as meaning no effect.
@@ -268,6 +288,8 @@ fn start(request: Request, given: Input, attempt_id: Str, lock: io.File) -> exec
     first_extra_fd: lock_descriptor,
   }
 
+  // A lock that was busy earlier gave EAGAIN too, which mustn't pass for this start's error.
+  FileInfo.forget_causes()
   exec.start(exec.any_program(request.command[0], request.command[1..]), options)
 }
 

@@ -43,6 +43,8 @@ None.
 - A `--no-effect-on` status is no evidence once the attempt has timed out, since it may only be how
   the command answers SIGTERM. Nor is it if /proc can't be searched for the attempt's processes. In both
   cases the runner exits with 122.
+- A runner that can't finish that search in a quarter of a second goes by its own children instead. One
+  that it had from the start, as from bash's `> >(...)`, then makes the status doubtful too.
 - An attempt has timed out unless its runner saw it end before the limit. So it has if the command has
   exited but its output is still open, if a `--no-effect-on` status is still waiting for a process to
   end, or if the runner was paused until after the limit.

@@ -12,7 +12,7 @@ const reaping_pause = 50ms
 
 pub type Finding =
   | ended_in_time
-  // None is left now, but the runner was held up, or the search was slow.
+  // None is left now, but that wasn't seen in time, as when the runner was paused.
   | ended_unseen
   | may_be_running(reason: Text)
 
@@ -45,19 +45,27 @@ pub fn search(slot: Slot, attempt_id: Str, running_at: MonotonicTime) -> Finding
       and last survivors.find(attempt_id, _) returned none
   }
 
-  // The search that found none was over within a quarter of a second.
+  // Within a quarter of a second, that search was over, or it began with every orphan gone.
   claim if succeeds and result is :ended_in_time {
-    last Clock.monotonic returned now and now <= running_at + 250ms
+    (last Clock.monotonic returned now and now <= running_at + 250ms)
+      or last have_orphans_ended_by(running_at + 250ms) returned true
   }
 
   deadline = running_at + time_to_exit
+
+  // Searching /proc is slow on a busy machine, and most helpers have the lock.
+  while slot.is_locked(attempt_id) and Clock.monotonic() < deadline {
+    if tasks.sleep(search_pause) is not :woke { break }
+  }
+
   var survivor: Int? = none
   loop {
     is_locked = slot.is_locked(attempt_id)
+    had_ended = have_orphans_ended_by(deadline)
     survivor = survivors.find(attempt_id, survivor)
     is_late = Clock.monotonic() > deadline
     if not is_locked and survivor is none {
-      return if is_late { :ended_unseen } else { :ended_in_time }
+      return if had_ended or not is_late { :ended_in_time } else { :ended_unseen }
     }
 
     if is_late or tasks.sleep(search_pause) is not :woke {
@@ -65,6 +73,16 @@ pub fn search(slot: Slot, attempt_id: Str, running_at: MonotonicTime) -> Finding
       return :may_be_running("it left {process} running")
     }
   }
+}
+
+// Those that have ended are listed twice, since one that ends meanwhile may leave a child unlisted.
+fn have_orphans_ended_by(deadline: MonotonicTime) -> Bool {
+  claim if result {
+    Exec.adopted returned :ok([]) and last Clock.monotonic returned now and now <= deadline
+  }
+
+  :ok(ended) = Exec.unreaped() else return false
+  Exec.adopted() is :ok([]) and Exec.unreaped() == :ok(ended) and Clock.monotonic() <= deadline
 }
 
 // Has whatever outlives the command become this process's child, and so leave a trace even if it

@@ -1459,6 +1459,21 @@ test "a runner that's paused as its command exits only frees the request if noth
   })
 }
 
+test "a slow search only frees the request if its helper had ended before the search began" {
+  is_running = each(false, true)
+  with_once(() => {
+    runner = start_command("run -n --no-effect-on 3 a send")
+    wait(900ms)
+    Exec.orphans.push(Orphan { pid: 77, is_running })
+    set_disk_fault(:stalled("/proc/self/stat"))
+    wait(2s)
+    expect runner.exit_code() is none
+    Exec.orphans[0].is_running = false
+    set_disk_fault(:ok)
+    expect runner.wait_for_exit(1m) == if is_running { 122 } else { 3 }
+  })
+}
+
 test "no status means no effect where /proc is only an empty folder" {
   with_once(() => {
     remove_file("/proc/self/stat")

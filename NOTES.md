@@ -4,27 +4,22 @@
 None.
 
 ## Rules that must always hold
-1. My command runs at most once for a key, however many callers send it and whatever crashes.
-2. An attempt whose outcome is unknown is never repeated without evidence that it had no effect.
-3. Nobody settles an attempt while its command is still running.
-4. A key that I reuse with different arguments or input is refused, and nothing runs.
-5. Every duplicate of a completed request gets exactly the original output bytes and exit status.
-6. Retiring never discards a request that is running or unknown.
-7. Nobody settles, repeats or retires a stranded attempt.
-8. A key that's set aside never runs again, whatever crashes.
-9. A sound key is never set aside.
-10. An attempt that timed out or exited with a status in `--unknown-on` never completes, and is only
-    repeated on evidence that it had no effect.
-11. A saved check only settles the attempt that it was saved with, and only runs in that attempt's
-    folder.
-12. `check` never runs a request's command.
-13. An attempt that exits with a status in its own caller's `--no-effect-on` never completes.
-14. A duplicate's `--no-effect-on` never changes a result, or frees an earlier attempt to run again.
-15. An exit status never frees a request whose command left a process running for over a quarter of a
-    second, if that process has the lock or a mark.
-16. No operator's command keeps another call waiting because its own reader is behind.
-17. Input that can't be read is never taken for no input, unless it's /dev/null or closed.
-18. A command that may have begun is never recorded as unable to start.
+1. My command runs at most once for a key, however many callers send it and whatever crashes. Only
+   evidence that an attempt had no effect lets it run again, so an unknown one is never repeated without it.
+2. A key that I reuse with different arguments or input is refused, and nothing runs.
+3. Every duplicate of a completed request gets exactly the original output bytes and exit status.
+4. Nobody settles, repeats or retires an attempt that's running or stranded, or retires one that's unknown.
+5. An attempt never completes if it timed out, or exited with a status in its own caller's `--unknown-on`
+   or `--no-effect-on`. A duplicate's lists never change a result, or free an earlier attempt to run again.
+6. An exit status never frees a request whose command left a process running for over a quarter of a
+   second, if that process has the lock or a mark. The owner accepts two limits to this, which are in
+   README.md's [Limits](README.md#limits): a paused watcher, and a runner that's held up.
+7. A command that may have begun is never recorded as unable to start.
+8. Input that can't be read is never taken for no input, unless it's /dev/null or closed.
+9. A saved check only settles the attempt that it was saved with, and only runs in that attempt's folder.
+10. `check` never runs a request's command.
+11. A sound key is never set aside, and a key that's set aside never runs again, whatever crashes.
+12. No operator's command keeps another call waiting because its own reader is behind.
 
 ## Other rules
 - Descriptor 100 is the command's share of its attempt's lock.

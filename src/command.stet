@@ -3,28 +3,18 @@ import exec
 import io
 import net
 import tasks
-import unix
+import ./capture
 import ./history { Doubt, Request }
 import ./input { Input }
 import ./leftovers { Finding }
-import ./recording { Chunk, Recorder, Stream }
+import ./recording { Recorder }
 import ./statuses { Statuses }
 import ./store { Slot }
 import ./survivors
-
-// How long a command has between SIGTERM and SIGKILL once its runner has died, or its time is up.
-const grace = 5s
-
-// How long the runner then goes on recording, for output that something still holds open.
-const after_kill = 1s
-
-// How often it looks for processes that are still being stopped.
-const search_pause = 50ms
+import ./time_limit
 
 // The command inherits the attempt's lock as this descriptor, above those that scripts use.
 const lock_descriptor = 100
-
-const chunk_bytes = 64 << 10
 
 // What the call that starts an attempt says about its end. It's no part of the request.
 pub data Terms { unknown_on: List<Statuses>, no_effect_on: List<Statuses>, timeout: Duration }
@@ -161,12 +151,16 @@ pub fn execute(
   ((lost, (end, left), is_in_time), was_stopped, left_nothing) = tasks.race(
     () => {
       (recorded, exit) = tasks.all(
-        () => record_streams(output, errors, edit recorder),
+        () => capture.record_streams(output, errors, edit recorder),
         () => wait_for_exit(child, terms, slot, attempt_id, began),
       )
-      (recorded, exit, has_met_deadline(attempt_id, deadline))
+
+      // Returning would cancel `stop_at`, which may still have processes to kill.
+      has_time_left = time_limit.is_before(deadline)
+      if not has_time_left { time_limit.wait_until_stopped(attempt_id) }
+      (recorded, exit, has_time_left)
     },
-    () => stop_at(deadline, child, attempt_id),
+    () => time_limit.stop_at(deadline, child, attempt_id),
     () => leftovers.reap_until_canceled(child),
   )
   if was_stopped or not is_in_time { return in_doubt(:timed_out, lost) }
@@ -223,42 +217,6 @@ fn wait_for_exit(
   (end, finding)
 }
 
-// Once the deadline has passed, this waits for the attempt's other processes, so that they're still
-// stopped.
-fn has_met_deadline(attempt_id: Str, deadline: MonotonicTime) -> Bool {
-  claim if result { last Clock.monotonic returned now and now < deadline }
-
-  if Clock.monotonic() < deadline { return true }
-
-  var survivor: Int? = none
-  loop {
-    survivor = survivors.find(attempt_id, survivor) catch _ { none }
-    if survivor is none or tasks.sleep(search_pause) is not :woke { return false }
-  }
-}
-
-// Stops the attempt's processes once its time is up. Returns false if it's canceled before that.
-fn stop_at(deadline: MonotonicTime, child: exec.Child, attempt_id: Str) -> Bool {
-  if tasks.sleep(max(deadline - Clock.monotonic(), 0s)) is not :woke { return false }
-
-  signal(child, attempt_id, :term)
-  if tasks.sleep(grace) is :woke {
-    signal(child, attempt_id, :kill)
-    _ = tasks.sleep(after_kill)
-  }
-
-  true
-}
-
-// The command's watcher passes a signal on to all of its descendants, but only until it has exited.
-fn signal(child: exec.Child, attempt_id: Str, kind: unix.SignalKind) {
-  if Exec.has_ended(child) {
-    survivors.signal_all(attempt_id, kind)
-  } else {
-    _ = Exec.signal(child, kind, true)
-  }
-}
-
 fn in_doubt(doubt: Doubt, lost: Text?) -> Ending {
   :doubtful(doubt, "the command {doubt.description()}{loss_note(lost)}")
 }
@@ -283,7 +241,7 @@ fn start(request: Request, given: Input, attempt_id: Str, lock: io.File) -> exec
     // gone. So no check can report "no effect" while the effect may still come.
     group: :tree_until_exit,
     parent_death_signal: :term,
-    ends_group: :after(grace),
+    ends_group: :after(time_limit.grace),
     extra_fds: [shared_lock.id()],
     first_extra_fd: lock_descriptor,
   }
@@ -297,53 +255,5 @@ fn descriptor_of(file: io.File) -> net.Conn {
   match Exec.from_file(file.handle, 0) {
     :ok(descriptor) => descriptor
     :failed(reason) => fail file.error(reason)
-  }
-}
-
-// Reads both streams to their ends, and returns why any of it was lost. It reads on after a failed
-// write, since a full disk is no reason to stop an order halfway.
-fn record_streams(output: net.ConnId, errors: net.ConnId, edit recorder: Recorder) -> Text? {
-  claim if result is none { Recorder.add never failed }
-
-  var open: List<Stream> = [:output, :error], lost: Text? = none
-  while not open.is_empty() {
-    invariant if lost is none { Recorder.add never failed }
-
-    (from_output, from_errors) = tasks.race(
-      () => read_piece(output, open.has(:output)),
-      () => read_piece(errors, open.has(:error)),
-    )
-    for (stream, piece) in [(Stream.output, from_output), (Stream.error, from_errors)] {
-      match piece {
-        :bytes(bytes) => if lost is none {
-          recorder.add(Chunk { stream, bytes }) catch e { lost = "{e}" }
-        }
-        :nothing_yet => {}
-        :ended => open.retain(other => other != stream)
-        :broken => return "its pipe broke"
-      }
-    }
-
-    if tasks.is_canceled() { return "the runner stopped waiting for it" }
-  }
-
-  lost
-}
-
-type Piece = bytes(List<u8>) | nothing_yet | ended | broken
-
-// One side of a race. A canceled read consumes nothing.
-fn read_piece(pipe: net.ConnId, is_open: Bool) -> Piece {
-  if not is_open {
-    _ = tasks.sleep(forever)
-    return :nothing_yet
-  }
-
-  var bytes = List<u8>()
-  match Net.read(pipe, edit bytes, chunk_bytes) {
-    :ok(_) => :bytes(bytes)
-    :timed_out | :canceled => :nothing_yet
-    :closed => :ended
-    :malformed => :broken
   }
 }

@@ -1,34 +1,21 @@
-// Starts the caller's command, and records what it writes.
+// Starts the caller's command, and watches it to its end. ending.stet says what that end means.
 import exec
 import io
 import net
+import system
 import tasks
 import ./capture
-import ./history { Doubt, Request }
+import ./ending { Ending, Observations, Terms }
+import ./history { Request }
 import ./input { Input }
-import ./leftovers { Finding }
+import ./leftovers { Leftovers }
 import ./recording { Recorder }
-import ./statuses { Statuses }
 import ./store { Slot }
 import ./survivors
 import ./time_limit
 
 // The command inherits the attempt's lock as this descriptor, above those that scripts use.
 const lock_descriptor = 100
-
-// What the call that starts an attempt says about its end. It's no part of the request.
-pub data Terms { unknown_on: List<Statuses>, no_effect_on: List<Statuses>, timeout: Duration }
-
-pub type Ending =
-  | exited(u8)
-  // By its terms, it may have done any part of its work.
-  | doubtful(doubt: Doubt, reason: Text)
-  // By its terms, it did none of its work.
-  | no_effect(exit_status: u8, reason: Text)
-  // It certainly never ran. The status is the one that a shell would give.
-  | not_started(exit_status: u8, reason: Text)
-  // It may have done any part of its work.
-  | cut_off(reason: Text)
 
 // Runs the command until it has exited and its streams have closed, or it has been stopped.
 pub fn execute(
@@ -92,8 +79,7 @@ pub fn execute(
   }
 
   claim if result is :doubtful(:exited(status), _) {
-    (every list in terms.no_effect_on { not list.has(status) })
-      or leftovers.objection returned some(_)
+    (every list in terms.no_effect_on { not list.has(status) }) or ending.objection returned some(_)
   }
 
   claim if result is :no_effect(status, _) {
@@ -110,10 +96,10 @@ pub fn execute(
 
   // It found that in time, or else the command left nothing at all.
   claim if result is :no_effect(_, _) {
-    last leftovers.search(_, attempt_id, since) returned finding
+    last leftovers.search(_, attempt_id, since) returned left
       and last leftovers.last_seen_running returned running_at
       and since == running_at
-      and (finding is :ended_in_time or leftovers.reap_until_canceled returned true)
+      and (left is :ended_in_time or leftovers.watch_orphans returned :none_at_all)
   }
 
   // No status counts once any of its processes has been told to stop.
@@ -125,104 +111,17 @@ pub fn execute(
 
   // This comes first, or a runner that's held up as the command starts would give it longer.
   began = Clock.monotonic()
-  deadline = began + terms.timeout
-  child = match start(request, given, attempt_id, lock) catch e {
-    return :not_started(125, "{e}")
-  } {
-    :started(started) => started
+  started = start(request, given, attempt_id, lock) catch e { return :not_started(125, "{e}") }
+  child = match take started {
+    :started(running) => running
     :not_runnable => return :not_started(126, "it isn't a program")
-    :failed(:missing) => return :not_started(127, "no such program")
-    // After these three it may have begun, unless the system's own error rules that out.
-    :failed(cause) if cause is :busy | :canceled | :other => {
-      if FileInfo.take_cause(cause) is some(error) and is_refusal_to_start(error.number) {
-        return :not_started(126, "{error}")
-      }
-
-      return :cut_off("its start failed midway: {cause}")
-    }
-    :failed(cause) => return :not_started(126, "{cause}")
+    :failed(cause) => return after_failed_start(cause)
   }
 
   // From now on the lock shows whether anything else has it. The runner's hold keeps others off.
   _ = take lock
 
-  output = Exec.stream(child, :output) else panic("the output is a pipe")
-  errors = Exec.stream(child, :error) else panic("the errors are a pipe")
-  ((lost, (end, left), is_in_time), was_stopped, left_nothing) = tasks.race(
-    () => {
-      (recorded, exit) = tasks.all(
-        () => capture.record_streams(output, errors, edit recorder),
-        () => wait_for_exit(child, terms, slot, attempt_id, began),
-      )
-
-      // Returning would cancel `stop_at`, which may still have processes to kill.
-      has_time_left = time_limit.is_before(deadline)
-      if not has_time_left { time_limit.wait_until_stopped(attempt_id) }
-      (recorded, exit, has_time_left)
-    },
-    () => time_limit.stop_at(deadline, child, attempt_id),
-    () => leftovers.reap_until_canceled(child),
-  )
-  if was_stopped or not is_in_time { return in_doubt(:timed_out, lost) }
-
-  match end {
-    :exited(code) if left is some(finding) => {
-      reason = "the command exited with {code}{loss_note(lost)}"
-      why = leftovers.objection(finding, left_nothing) else return :no_effect(u8(code), reason)
-      :doubtful(:exited(u8(code)), "{reason}, but {why}")
-    }
-    :exited(code) if terms.unknown_on.any(list => list.has(u8(code))) =>
-      in_doubt(:exited(u8(code)), lost)
-    :exited(code) => if lost is some(reason) {
-      :cut_off("it exited with {code}, but its output wasn't recorded: {reason}")
-    } else {
-      :exited(u8(code))
-    }
-    :killed(signal) => :cut_off("it was killed by signal {signal}")
-    :gone | :timed_out => :cut_off("its exit wasn't seen")
-  }
-}
-
-// The errors of Linux's that only come before a program begins.
-table is_refusal_to_start(errno: Int) -> Bool {
-  11   => true  // EAGAIN: there's no room for another process.
-  26   => true  // ETXTBSY: its file is open for writing.
-  80   => true  // ELIBBAD: its loader is damaged.
-  else => false
-}
-
-// Returns how the command ended, and what it left if its status is listed as meaning no effect.
-// That's timed from its exit, however long its output stays open.
-fn wait_for_exit(
-  child: exec.Child,
-  terms: Terms,
-  slot: Slot,
-  attempt_id: Str,
-  began: MonotonicTime,
-) -> (exec.StopResult, Finding?) {
-  claim (result.1 is not none)
-    == (result.0 is :exited(code) and terms.no_effect_on.any(list => list.has(u8(code))))
-
-  if terms.no_effect_on.is_empty() { return (exec.wait_for_end(child), none) }
-
-  running_at = leftovers.last_seen_running(child, began)
-  end = exec.wait_for_end(child)
-  :exited(code) = end else return (end, none)
-  if not terms.no_effect_on.any(list => list.has(u8(code))) { return (end, none) }
-
-  finding = leftovers.search(slot, attempt_id, running_at) catch e {
-    Finding.may_be_running("the search for its processes failed: {e}")
-  }
-
-  (end, finding)
-}
-
-fn in_doubt(doubt: Doubt, lost: Text?) -> Ending {
-  :doubtful(doubt, "the command {doubt.description()}{loss_note(lost)}")
-}
-
-fn loss_note(lost: Text?) -> Text {
-  if lost is some(reason) { ", and its output wasn't recorded: {reason}" } else { "" }
+  ending.decide(terms, observe(child, terms, slot, attempt_id, began, edit recorder))
 }
 
 fn start(request: Request, given: Input, attempt_id: Str, lock: io.File) -> exec.StartResult {
@@ -256,4 +155,96 @@ fn descriptor_of(file: io.File) -> net.Conn {
     :ok(descriptor) => descriptor
     :failed(reason) => fail file.error(reason)
   }
+}
+
+fn after_failed_start(cause: system.FsError) -> Ending {
+  match cause {
+    :missing => :not_started(127, "no such program")
+    // After these three it may have begun, unless the system's own error rules that out.
+    :busy | :canceled | :other => if FileInfo.take_cause(cause) is some(error)
+        and is_refusal_to_start(error.number) {
+      :not_started(126, "{error}")
+    } else {
+      :cut_off("its start failed midway: {cause}")
+    }
+    else => :not_started(126, "{cause}")
+  }
+}
+
+// The errors of Linux's that only come before a program begins.
+table is_refusal_to_start(errno: Int) -> Bool {
+  11   => true  // EAGAIN: there's no room for another process.
+  26   => true  // ETXTBSY: its file is open for writing.
+  80   => true  // ELIBBAD: its loader is damaged.
+  else => false
+}
+
+// Records the command to its end, while other tasks keep its time limit and reap its orphans.
+fn observe(
+  take child: exec.Child,
+  terms: Terms,
+  slot: Slot,
+  attempt_id: Str,
+  began: MonotonicTime,
+  edit recorder: Recorder,
+) -> Observations {
+  deadline = began + terms.timeout
+  output = Exec.stream(child, :output) else panic("the output is a pipe")
+  errors = Exec.stream(child, :error) else panic("the errors are a pipe")
+  (finish, was_stopped, orphans) = tasks.race(
+    () => {
+      (lost_output, exit) = tasks.all(
+        () => capture.record_streams(output, errors, edit recorder),
+        () => wait_for_exit(child, terms, slot, attempt_id, began),
+      )
+
+      // Returning would cancel `stop_at`, which may still have processes to kill.
+      is_in_time = time_limit.is_before(deadline)
+      if not is_in_time { time_limit.wait_until_stopped(attempt_id) }
+      Finish { exit, lost_output, is_in_time }
+    },
+    () => time_limit.stop_at(deadline, child, attempt_id),
+    () => leftovers.watch_orphans(child),
+  )
+
+  Observations {
+    end: finish.exit.end,
+    has_timed_out: was_stopped or not finish.is_in_time,
+    lost_output: finish.lost_output,
+    leftovers: finish.exit.leftovers,
+    orphans,
+  }
+}
+
+// The command has ended, and its streams have closed.
+data Finish { exit: Exit, lost_output: Text?, is_in_time: Bool }
+
+data Exit { end: exec.StopResult, leftovers: Leftovers? }
+
+// What a command left is timed from its exit, however long its output stays open. So the search is
+// made here, for the statuses that need one.
+fn wait_for_exit(
+  child: exec.Child,
+  terms: Terms,
+  slot: Slot,
+  attempt_id: Str,
+  began: MonotonicTime,
+) -> Exit {
+  claim (result.leftovers is not none)
+    == (result.end is :exited(code) and terms.no_effect_on.any(list => list.has(u8(code))))
+
+  if terms.no_effect_on.is_empty() {
+    return Exit { end: exec.wait_for_end(child), leftovers: none }
+  }
+
+  running_at = leftovers.last_seen_running(child, began)
+  end = exec.wait_for_end(child)
+  needs_search = end is :exited(code) and terms.lists_as_no_effect(u8(code))
+  if not needs_search { return Exit { end, leftovers: none } }
+
+  left = leftovers.search(slot, attempt_id, running_at) catch e {
+    Leftovers.may_be_running("the search for its processes failed: {e}")
+  }
+
+  Exit { end, leftovers: left }
 }

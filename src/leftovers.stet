@@ -7,24 +7,21 @@ import ./survivors
 
 // A helper such as `tee` only ends after the command has, and so gets this long from that exit.
 const time_to_exit = 250ms
+
+// How often the runner looks for the command's exit, for what it left, and for orphans to reap.
+const exit_pause = 10ms
 const search_pause = 10ms
 const reaping_pause = 50ms
 
-pub type Finding =
+// What a search found of the processes that a command left.
+pub type Leftovers =
   | ended_in_time
   // None is left now, but that wasn't seen in time, as when the runner was paused.
   | ended_unseen
   | may_be_running(reason: Text)
 
-// Says why the exit status is no evidence, or returns none if it is.
-pub fn objection(finding: Finding, left_nothing: Bool) -> Text? {
-  match finding {
-    :ended_in_time => none
-    :ended_unseen if left_nothing => none
-    :ended_unseen => "it may have left a process running for too long"
-    :may_be_running(reason) => reason
-  }
-}
+// Whether any process outlived the command, which shows even if the runner wasn't looking.
+pub type Orphans = none_at_all | perhaps_some
 
 // Waits for the command to end, without collecting its status. Returns a time that's no later than
 // its exit, as `began` has to be. The time after the wait won't do, since the runner may be paused.
@@ -34,12 +31,12 @@ pub fn last_seen_running(child: exec.Child, began: MonotonicTime) -> MonotonicTi
     now = Clock.monotonic()
     if Exec.has_ended(child) or tasks.is_canceled() { return running_at }
     running_at = now
-    _ = tasks.limit_waits(search_pause, () => Exec.wait_without_reaping(child))
+    _ = tasks.limit_waits(exit_pause, () => Exec.wait_without_reaping(child))
   }
 }
 
 // Gives the attempt's processes their time to end. The runner mustn't have the lock itself.
-pub fn search(slot: Slot, attempt_id: Str, running_at: MonotonicTime) -> Finding {
+pub fn search(slot: Slot, attempt_id: Str, running_at: MonotonicTime) -> Leftovers {
   claim if succeeds and result is not :may_be_running(_) {
     last Slot.is_locked(_, attempt_id) returned false
       and last survivors.find(attempt_id, _) returned none
@@ -86,17 +83,18 @@ fn have_orphans_ended_by(deadline: MonotonicTime) -> Bool {
 }
 
 // Has whatever outlives the command become this process's child, and so leave a trace even if it
-// ends while the runner is paused. If that fails, `reap_until_canceled` returns false.
+// ends while the runner is paused. If that fails, `watch_orphans` says `perhaps_some`.
 pub fn adopt() { _ = Exec.adopt_orphans() }
 
-// Reaps the processes that were adopted, since one helper may be waiting for another to go. Returns
-// true if there certainly weren't any.
-pub fn reap_until_canceled(child: exec.Child) -> Bool {
+// Runs until it's canceled, and then says whether there were any orphans. It reaps them meanwhile,
+// since one helper may be waiting for another to go.
+pub fn watch_orphans(child: exec.Child) -> Orphans {
   _ = Exec.wait_without_reaping(child)
   var has_reaped = false
   while tasks.sleep(reaping_pause) is :woke {
     while Exec.reap() is :exited(_, _) | :killed(_, _) { has_reaped = true }
   }
 
-  not has_reaped and Exec.adopted() is :ok([]) and Exec.unreaped() is :ok([])
+  had_none = not has_reaped and Exec.adopted() is :ok([]) and Exec.unreaped() is :ok([])
+  if had_none { :none_at_all } else { :perhaps_some }
 }

@@ -4,8 +4,9 @@ import io
 import settings
 import system
 import ./checks
-import ./command { Terms }
+import ./command
 import ./descriptors
+import ./ending { Terms }
 import ./history { Request, Substitute }
 import ./input
 import ./inspect

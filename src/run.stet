@@ -1,7 +1,8 @@
 // Answers one request: runs it, follows whoever is running it, or replays its result.
 import io
-import ./command { Ending, Terms }
+import ./command
 import ./descriptors
+import ./ending { Ending, Terms }
 import ./history { Attempt, Completion, Event, History, Request, SavedCheck, Seal }
 import ./input { Input }
 import ./playback { Playback }

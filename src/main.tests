@@ -5,14 +5,13 @@ import tasks
 import unix
 import server/scenarios {
   CommandResult, count_files_containing, main_host, move_clock, power_loss, read_file, remove_file,
-  set_disk_fault, run_command, start_command, wait, write_file,
+  run_command, set_disk_fault, start_command, wait, write_file,
 }
 
 with scenarios
 
-const sent = CommandResult { exit_code: 3, stdout: "sending\nreceipt 7\n", stderr: "low stock\n" }
-
-fn with_once(scene: fn()) {
+// Plays a scene on a new machine. `send` takes a second, and the checks are named for what they do.
+pub fn with_once(scene: fn()) {
   scenarios.run(main, autostart: false, settings: ["ONCE_DIR=/keys"], () => {
     write_file("/proc/self/stat", "1 (once) R")
     Exec.register("send", Script {
@@ -28,21 +27,81 @@ fn with_once(scene: fn()) {
   })
 }
 
-fn times_sent() -> Int { Exec.calls.count(words => words[0] == "send") }
-
-fn refusal(exit_code: Int, message: Str) -> CommandResult {
-  CommandResult { exit_code, stderr: "once: {message}\n" }
-}
-
-const unknown = refusal(122, Problem.unknown.message)
+pub fn times_sent() -> Int { Exec.calls.count(words => words[0] == "send") }
 
 // Leaves the key with an attempt whose runner was killed halfway.
-fn interrupt(key: Str, options: Str = "") {
+pub fn interrupt(key: Str, options: Str = "") {
   runner = start_command("run -n {options} {key} send")
   wait(500ms)
   runner.signal(:kill)
   wait(10s)
 }
+
+// Leaves a process of the latest attempt in /proc, with the variables that its command was given.
+pub fn leave_survivor() {
+  given = Exec.start_settings.last() else panic("nothing was started")
+  variables = given.env.map(variable => "{variable.name}={variable.value}\u{0}")
+  write_file("/proc/77/environ", variables.join(""))
+  write_file("/proc/77/limits", "")
+  write_file("/proc/77/stat", "77 (sh) S")
+}
+
+pub fn end_survivor() { remove_file("/proc/77/stat") }
+
+pub fn folder_of(key: Str) -> Text { "/keys/{store.name_of(key)}" }
+
+pub fn entry_path(key: Str, number: Int) -> Text { "{folder_of(key)}/{number}.json" }
+
+// Returns what `list` prints, without its column of times.
+pub fn listed(options: Str = "") -> List<Text> {
+  run_command("list {options}").stdout.lines().map(line => {
+    var cells = line.split('\t').list()
+    _ = cells.remove(3)
+    cells.join(" | ")
+  })
+}
+
+// Returns the history that `show` prints, without its times.
+pub fn shown(key: Str) -> List<Text> {
+  lines = run_command("show {key}").stdout.lines()
+  lines[5..].map(line => "{line.cut_text("  ").1 else ""}")
+}
+
+pub fn refusal(exit_code: Int, message: Str) -> CommandResult {
+  CommandResult { exit_code, stderr: "once: {message}\n" }
+}
+
+pub fn damage_at(path: Str) -> CommandResult { refusal(125, "\"{path}\" is damaged") }
+
+pub const done = CommandResult {}
+
+pub const unknown = refusal(122, Problem.unknown.message)
+
+pub const sent = CommandResult {
+  exit_code: 3,
+  stdout: "sending\nreceipt 7\n",
+  stderr: "low stock\n",
+}
+
+// What the runner gets from `send` if 3 is a doubtful status.
+pub const doubted = CommandResult {
+  exit_code: 122,
+  stdout: sent.stdout,
+  stderr: sent.stderr + "once: the outcome is unknown: the command exited with 3\n",
+}
+
+// What the runner gets from `send` if 3 means that it sent nothing.
+pub const unsent = CommandResult {
+  ..sent,
+  stderr: sent.stderr + "once: the attempt had no effect: the command exited with 3\n",
+}
+
+pub const settled_note = "once: an interrupted attempt was settled as having happened\n"
+
+pub const timed_out_note = "once: the outcome is unknown: the command timed out\n"
+
+// Whether a caller got the command's own result. A simulation may make the command exit with 1.
+pub fn is_completed(result: CommandResult) -> Bool { result.exit_code is 1 | 3 }
 
 test "a duplicate gets the original result, and another key runs again" {
   with_once(() => {
@@ -125,8 +184,6 @@ test "a mistake in the command line doesn't use up the key" {
   })
 }
 
-const settled_note = "once: an interrupted attempt was settled as having happened\n"
-
 test "a check that finds the effect settles the request for good" {
   with_once(() => {
     interrupt("a")
@@ -177,15 +234,6 @@ test "the check isn't run for a request that's new, completed or different" {
   })
 }
 
-// Returns what `list` prints, without its column of times.
-fn listed(options: Str = "") -> List<Text> {
-  run_command("list {options}").stdout.lines().map(line => {
-    var cells = line.split('\t').list()
-    _ = cells.remove(3)
-    cells.join(" | ")
-  })
-}
-
 test "list gives each request's state, oldest first" {
   with_once(() => {
     expect run_command("list") == CommandResult {}
@@ -213,7 +261,7 @@ test "list tells apart keys that differ in a character that can't be printed" {
 test "a damaged request is reported, hides no other and isn't run again" {
   with_once(() => {
     for key in ["a", "b"] { interrupt(key) }
-    path = "/keys/{store.name_of("b")}/1.json"
+    path = entry_path("b", 1)
     write_file(path, "")
     expect run_command("list").exit_code == 125 and listed() == ["a | unknown | 1 | send"]
     damaged = run_command("run --check absent b send")
@@ -243,8 +291,6 @@ test "show gives the evidence, and the output that an interrupted attempt left" 
     ]
   })
 }
-
-const done = CommandResult {}
 
 test "an operator can say that the effect happened, and what duplicates get" {
   with_once(() => {
@@ -368,9 +414,6 @@ test "callers that arrive while a key is being forgotten run it at most once mor
   })
 }
 
-// Whether a caller got the command's own result. A simulation may make the command exit with 1.
-fn is_completed(result: CommandResult) -> Bool { result.exit_code is 1 | 3 }
-
 test "whatever fails, a request is sent at most once, and a result that was given lasts" {
   set_time_limit(120s)
   with_once(() => {
@@ -454,15 +497,6 @@ test "a terminal isn't waited on, and counts as no input" {
   })
 }
 
-// Leaves a process of the latest attempt in /proc, with the variables that its command was given.
-fn leave_survivor() {
-  given = Exec.start_settings.last() else panic("nothing was started")
-  variables = given.env.map(variable => "{variable.name}={variable.value}\u{0}")
-  write_file("/proc/77/environ", variables.join(""))
-  write_file("/proc/77/limits", "")
-  write_file("/proc/77/stat", "77 (sh) S")
-}
-
 test "an attempt is stranded for as long as one of its processes is, even without the lock" {
   with_once(() => {
     for key in ["b", "a"] { interrupt(key) }
@@ -477,7 +511,7 @@ test "an attempt is stranded for as long as one of its processes is, even withou
     retry = start_command("run -n --check absent a send")
     wait(5s)
     expect retry.exit_code() is none
-    remove_file("/proc/77/stat")
+    end_survivor()
     expect Exec.calls.size == 2
     expect retry.wait_for_exit(2s) == 3 and retry.stdout() == sent.stdout and times_sent() == 3
   })
@@ -495,7 +529,7 @@ test "a duplicate's 10 seconds count from when it finds the attempt stranded" {
     runner.signal(:kill)
     wait(9900ms)
     expect follower.exit_code() is none
-    if ends_in_time { remove_file("/proc/77/stat") }
+    if ends_in_time { end_survivor() }
     expect follower.wait_for_exit(200ms) == 122 and follower.stdout() == "sending\n"
     expect follower.stderr().contains(if ends_in_time { "interrupted" } else { "stranded" })
     expect Exec.calls.size == 1
@@ -513,10 +547,6 @@ test "an attempt isn't settled where /proc is only an empty folder" {
     expect Exec.calls == [["send"]]
   })
 }
-
-fn entry_path(key: Str, number: Int) -> Text { "/keys/{store.name_of(key)}/{number}.json" }
-
-fn damage_at(path: Str) -> CommandResult { refusal(125, "\"{path}\" is damaged") }
 
 test "an entry that was changed is neither replayed nor a reason to run" {
   (key, number, was, now) = each(
@@ -615,7 +645,7 @@ test "whatever fails, losing the start of a command that ran doesn't run it agai
 }
 
 fn set_aside_refusal(key: Str) -> CommandResult {
-  refusal(121, "refused: the key was set aside as damaged, in \"/keys/{store.name_of(key)}\"")
+  refusal(121, "refused: the key was set aside as damaged, in \"{folder_of(key)}\"")
 }
 
 // What `retire --damaged` gives when it sets these keys aside.
@@ -731,7 +761,7 @@ fn Model.step(edit self, step: Step) {
     }
     :end_process => if @phase is :stranded {
       @phase = :unknown
-      remove_file("/proc/77/stat")
+      end_survivor()
     }
     :call_with_other_input => if @phase is not :unused {
       expect run_command("run --check absent a send", input: "x")
@@ -782,7 +812,7 @@ test "any series of calls, kills, settlements and retirements agrees with a mode
 
 // The files in a key's folder.
 fn files_of(key: Str) -> Map<Text, List<u8>> {
-  folder = "/keys/{store.name_of(key)}/"
+  folder = "{folder_of(key)}/"
   main_host().edit_disk(disk => {
     var files = copy disk.files
     files.retain((path, _) => path.starts_with(folder))
@@ -841,7 +871,7 @@ fn expect_housekeeping_recovers(steps: [Step], accident: Accident) {
     files = files_of("a")
     if model.phase is :stranded {
       expect run_command("retire --damaged") == done
-      remove_file("/proc/77/stat")
+      end_survivor()
     }
 
     expect run_command("retire --damaged") == if is_damaged { setting_aside(["a"]) } else { done }
@@ -937,7 +967,7 @@ test "a daemon only keeps a damaged key in use if its attempt had no outcome" {
       }
 
       expect run_command("retire --damaged") == done
-      remove_file("/proc/77/stat")
+      end_survivor()
       expect run_command("retire --damaged") == setting_aside([key])
     }
   })
@@ -970,13 +1000,6 @@ test "among operators and callers at once, a damaged key is set aside once, and 
     expect [set_aside_refusal("a"), damage_at(entry_path("a", 2))].has(results[2])
     expect results[3] == sent and listed() == ["b | completed | 1 | send"] and times_sent() == 2
   })
-}
-
-// What the runner gets from `send` if 3 is a doubtful status.
-const doubted = CommandResult {
-  exit_code: 122,
-  stdout: sent.stdout,
-  stderr: sent.stderr + "once: the outcome is unknown: the command exited with 3\n",
 }
 
 test "a listed status leaves the request unknown, and its runner doesn't check it" {
@@ -1025,12 +1048,6 @@ test "a list of statuses that isn't one is a mistake in the command line" {
     expect refused.exit_code == 2 and refused.stdout == ""
     expect refused.stderr.contains(option) and listed() == []
   })
-}
-
-// Returns the history that `show` prints, without its times.
-fn shown(key: Str) -> List<Text> {
-  lines = run_command("show {key}").stdout.lines()
-  lines[5..].map(line => "{line.cut_text("  ").1 else ""}")
 }
 
 test "show keeps each attempt's doubtful exit, even once the key is retired" {
@@ -1093,8 +1110,6 @@ test "whatever fails, a listed status is never a result, and the command isn't r
     }
   })
 }
-
-const timed_out_note = "once: the outcome is unknown: the command timed out\n"
 
 test "a command is stopped at its time limit, and its runner doesn't check it" {
   with_once(() => {
@@ -1244,7 +1259,7 @@ const earlier_start =
 test "an earlier release's attempt still opens, and has no saved check" {
   with_once(() => {
     write_file(entry_path("a", 1), earlier_start)
-    write_file("/keys/{store.name_of("a")}/a448581ddc95dd99d5c5d7fbfbb00c31.lock", "")
+    write_file("{folder_of("a")}/a448581ddc95dd99d5c5d7fbfbb00c31.lock", "")
     expect run_command("check a") == refusal(121, Problem.no_saved_check.message)
     expect run_command("check a found") == CommandResult { stdout: "happened\n" }
     expect shown("a") == ["started", "happened, with exit status 0, says the check: found"]
@@ -1355,12 +1370,6 @@ test "whatever fails, check --all sends nothing, and a verdict that it printed l
   })
 }
 
-// What the runner gets from `send` if 3 means that it sent nothing.
-const unsent = CommandResult {
-  ..sent,
-  stderr: sent.stderr + "once: the attempt had no effect: the command exited with 3\n",
-}
-
 test "a status that means no effect lets the next call run the same request, with no check" {
   list = each("3", "7,2-4", "3 --no-effect-on 7", "7 --no-effect-on 3", "3 --unknown-on 1-255")
   with_once(() => {
@@ -1427,7 +1436,7 @@ test "a status doesn't mean no effect if the command left a process, which may s
     expect runner.stderr().ends_with("exited with 3, but it left process 77 running\n")
     expect start_command("run -n --no-effect-on 3 a send").wait_for_exit(1m) == 122
     expect listed() == ["a | stranded | 1 | send"]
-    remove_file("/proc/77/stat")
+    end_survivor()
     expect run_command("run --no-effect-on 3 a send") == unknown and times_sent() == 1
     expect shown("a") == ["started", "exited with 3"]
   })
@@ -1440,7 +1449,7 @@ test "a process that's only finishing is waited for, while the runner keeps the 
     leave_survivor()
     wait(900ms)
     expect runner.stdout() == sent.stdout and listed() == ["a | running | 1 | send"]
-    remove_file("/proc/77/stat")
+    end_survivor()
     expect runner.wait_for_exit(50ms) == 3 and listed() == ["a | no-effect | 1 | send"]
   })
 }
@@ -1610,7 +1619,7 @@ const completion_with_descriptor =
 test "an earlier release's request that names a descriptor replays, but doesn't start again" {
   has_completed = each(false, true)
   with_once(() => {
-    attempt = "/keys/{store.name_of("a")}/7ead56218b62013a3516b18ee872ef41"
+    attempt = "{folder_of("a")}/7ead56218b62013a3516b18ee872ef41"
     write_file("{attempt}.lock", "")
     write_file("{attempt}.output", "\u{1}\u{b}\u{0}\u{0}\u{0}/dev/fd/63\n")
     write_file(entry_path("a", 1), start_with_descriptor)

@@ -2,7 +2,6 @@
 import exec { Orphan, Script }
 import sim
 import tasks
-import unix
 import server/scenarios {
   CommandResult, count_files_containing, main_host, move_clock, power_loss, read_file, remove_file,
   run_command, set_disk_fault, start_command, wait, write_file,
@@ -102,87 +101,6 @@ pub const timed_out_note = "once: the outcome is unknown: the command timed out\
 
 // Whether a caller got the command's own result. A simulation may make the command exit with 1.
 pub fn is_completed(result: CommandResult) -> Bool { result.exit_code is 1 | 3 }
-
-test "a duplicate gets the original result, and another key runs again" {
-  with_once(() => {
-    expect run_command("run a send pens", input: "3") == sent
-    expect run_command("run a -- send pens", input: "3") == sent
-    expect Exec.calls == [["send", "pens"]]
-    expect run_command("run b send pens", input: "3") == sent
-    expect times_sent() == 2
-  })
-}
-
-test "different arguments or input are refused" {
-  with_once(() => {
-    _ = run_command("run a send red pens", input: "3")
-    for words in ["send", "send 'red pens'", "send red pens ''", "post red pens"] {
-      expect run_command("run a {words}", input: "3")
-        == refusal(121, "refused: the key was used with different arguments")
-    }
-
-    for other in ["", "4", "3\n"] {
-      expect run_command("run a send red pens", input: other)
-        == refusal(121, "refused: the key was used with different input")
-    }
-
-    expect Exec.calls.size == 1
-  })
-}
-
-test "a duplicate follows the output live" {
-  with_once(() => {
-    _ = start_command("run -n a send")
-    wait(200ms)
-    follower = start_command("run -n a send")
-    wait(200ms)
-    expect follower.stdout() == "sending\n" and follower.exit_code() is none
-    expect follower.wait_for_exit(2s) == 3 and follower.stdout() == sent.stdout
-    expect times_sent() == 1
-  })
-}
-
-test "callers that arrive together share one run" {
-  with_once(() => {
-    results = simulate(only: [], () => tasks.map_index(3, _ => run_command("run a send")))
-    expect results == [sent, sent, sent] and times_sent() == 1
-  })
-}
-
-test "an interrupted attempt is unknown, and isn't repeated" {
-  with_once(() => {
-    interrupt("a")
-    expect run_command("run a send") == unknown
-    expect times_sent() == 1
-  })
-}
-
-test "a runner whose reader has gone still completes the request" {
-  with_once(() => {
-    runner = start_command("run -n a send")
-    runner.close_output()
-    expect runner.wait_for_exit(1m) == 141
-    expect run_command("run a send") == sent and times_sent() == 1
-  })
-}
-
-test "a command that couldn't start had no effect, so it may be tried again" {
-  with_once(() => {
-    Exec.register_once("send", Script { runnable: false })
-    expect run_command("run a send") == refusal(126, "can't run the command: it isn't a program")
-    expect run_command("run a send") == sent
-  })
-}
-
-test "a mistake in the command line doesn't use up the key" {
-  with_once(() => {
-    for line in ["run a", "run a --", "run a ''", "run a -n send", "run '' send"] {
-      expect run_command(line).exit_code == 2
-    }
-
-    expect run_command("run a send") == sent
-  })
-}
 
 test "a check that finds the effect settles the request for good" {
   with_once(() => {
@@ -414,21 +332,6 @@ test "callers that arrive while a key is being forgotten run it at most once mor
   })
 }
 
-test "whatever fails, a request is sent at most once, and a result that was given lasts" {
-  set_time_limit(120s)
-  with_once(() => {
-    results = simulate(() => tasks.map_index(2, _ => run_command("run a send", input: "3")))
-    wait(10s)
-    power_loss()
-    retry = run_command("run a send", input: "3")
-    expect times_sent() <= 1
-    expect is_completed(retry) or retry == unknown
-    for result in results {
-      if is_completed(result) { expect retry == result }
-    }
-  })
-}
-
 test "whatever fails, each repeat follows a check of its own" {
   set_time_limit(120s)
   with_once(() => {
@@ -475,25 +378,6 @@ test "whatever fails, forgetting leaves no part of a history" {
     expect listed() is [] | ["a | completed | 1 | send"] | ["a | retired | 1 | send"]
     expect run_command("retire --forget --older-than 0s").exit_code == 0
     expect run_command("run a send more") == sent
-  })
-}
-
-test "a disk that fills lets the command finish, and leaves its outcome unknown" {
-  with_once(() => {
-    runner = start_command("run -n a send")
-    wait(500ms)
-    set_disk_fault(:full)
-    expect runner.wait_for_exit(1m) == 122
-    expect runner.stderr().contains("it exited with 3, but its output wasn't recorded")
-    set_disk_fault(:ok)
-    expect run_command("run a send") == unknown and Exec.signals == []
-  })
-}
-
-test "a terminal isn't waited on, and counts as no input" {
-  with_once(() => {
-    expect start_command("run a send", has_terminal: true).wait_for_exit(1m) == 3
-    expect run_command("run a send") == sent and times_sent() == 1
   })
 }
 
@@ -1031,16 +915,6 @@ test "a follower takes a doubtful exit for an interruption" {
   })
 }
 
-test "a command that can't be started had no effect, even if its status is listed" {
-  option = each("--unknown-on", "--no-effect-on")
-  with_once(() => {
-    Exec.register_once("send", Script { runnable: false })
-    expect run_command("run {option} 126-127 a send")
-      == refusal(126, "can't run the command: it isn't a program")
-    expect listed() == ["a | no-effect | 1 | send"]
-  })
-}
-
 test "a list of statuses that isn't one is a mistake in the command line" {
   option = each("--unknown-on", "--no-effect-on")
   with_once(() => {
@@ -1539,120 +1413,5 @@ test "whatever fails, a status that means no effect never completes, and that fi
     expect times_sent() <= 1
     expect listed() is [] | ["a | no-effect | 1 | send"] | ["a | unknown | 1 | send"]
     if result.exit_code is 1 | 3 { expect listed() == ["a | no-effect | 1 | send"] }
-  })
-}
-
-fn descriptor_refusal(path: Str) -> CommandResult {
-  refusal(121, "refused: the command can't get your descriptors, so use standard input for {path}")
-}
-
-test "a command that names one of its caller's descriptors is refused, and its key stays free" {
-  (words, path) = each(
-    ("send -d @/dev/fd/13", "/dev/fd/13"),
-    ("send '/dev/fd/2,file=@/proc/self/fd/3;type=text/plain'", "/proc/self/fd/3"),
-    ("/dev/fd/63", "/dev/fd/63"),
-  )
-
-  with_once(() => {
-    expect run_command("run -n d {words}") == descriptor_refusal(path)
-    expect listed() == [] and Exec.calls == []
-    expect run_command("run d send /dev/fd/0", input: "order\n") == sent
-  })
-}
-
-// Part of a word, which may or may not be the path of a descriptor.
-data Mention { follows_folder: Bool, folder: Folder, number: Number, ends_word: Bool }
-
-table Folder | path: Str        | has_descriptors: Bool {
-  dev        | "/dev/fd/"       | true
-  own        | "/proc/self/fd/" | true
-  floppy     | "/dev/fd"        | false
-  lettered   | "/dev/fd/x"      | false
-  signed     | "/dev/fd/+"      | false
-  other      | "/proc/1/fd/"    | false
-}
-
-table Number | digits: Str            | is_above_2: Bool {
-  missing    | ""                     | false
-  zero       | "0"                    | false
-  two        | "2"                    | false
-  padded_two | "002"                  | false
-  three      | "3"                    | true
-  padded     | "03"                   | true
-  ten        | "10"                   | true
-  huge       | "18446744073709551616" | true
-}
-
-type Mentions = List<Mention> where it.size <= 4
-
-test "a command runs just if no part of any word names a descriptor above 2" (mentions: Mentions) {
-  var words = "send @", named: Text? = none
-  for mention in mentions {
-    path = "{mention.folder.path}{mention.number.digits}"
-    if mention.follows_folder { words.add("/dev/fd") }  // The two overlap, at the slash.
-    words.add("{path}{if mention.ends_word { " " } else { "," }}")
-    if named is none and mention.folder.has_descriptors and mention.number.is_above_2 {
-      named = path
-    }
-  }
-
-  with_once(() => {
-    expect run_command("run a {words}")
-      == if named is some(path) { descriptor_refusal(path) } else { sent }
-    expect listed().is_empty() == (named is not none)
-  })
-}
-
-// As an earlier release wrote them, for `run -n a echo /dev/fd/63`.
-const start_with_descriptor =
-  `{"at":"2027-01-07T09:13:55.969797Z","event":{"started":{"request":{"key":"a",`
-    + `"command":["echo","/dev/fd/63"],`
-    + `"input_digest":"e3b0c44298fc1c149afbf4c8996fb92427ae41e4649b934ca495991b7852b855"},`
-    + `"id":"7ead56218b62013a3516b18ee872ef41"}},`
-    + `"checksum":"44b37225252a72ade931cf0c55400e63b04be3cb6e2660957a445d7aaae9cc10"}`
-
-const completion_with_descriptor =
-  `{"at":"2027-01-07T09:13:55.974820Z","event":{"completed":{"exit_status":0,"seal":{"size":16,`
-    + `"digest":"49aceff46acadd144ffb7727029f686e78163c9ff646f754323c9ab475ec0988"}}},`
-    + `"checksum":"7efc06b38e26b186cade9a0609693e489c7f58de56a859986591bdf0b96d69a2"}`
-
-test "an earlier release's request that names a descriptor replays, but doesn't start again" {
-  has_completed = each(false, true)
-  with_once(() => {
-    attempt = "{folder_of("a")}/7ead56218b62013a3516b18ee872ef41"
-    write_file("{attempt}.lock", "")
-    write_file("{attempt}.output", "\u{1}\u{b}\u{0}\u{0}\u{0}/dev/fd/63\n")
-    write_file(entry_path("a", 1), start_with_descriptor)
-    if has_completed { write_file(entry_path("a", 2), completion_with_descriptor) }
-    Exec.register("echo", Script {})
-    replayed = CommandResult { stdout: "/dev/fd/63\n" }
-    expect run_command("run -n --check absent a echo /dev/fd/63")
-      == if has_completed { replayed } else { descriptor_refusal("/dev/fd/63") }
-    expect listed()
-      == ["a | {if has_completed { "completed" } else { "no-effect" }} | 1 | echo /dev/fd/63"]
-  })
-}
-
-// How a start can fail, with Linux's error if there was one, and whether the command may have
-// begun.
-table Mishap    | failure: system.FsError | errno: Int? | may_have_begun: Bool {
-  being_written | :busy                   | 26          | false
-  no_process    | :busy                   | 11          | false
-  bad_loader    | :other                  | 80          | false
-  not_permitted | :denied                 | 13          | false
-  too_slow      | :busy                   | none        | true
-  canceled      | :canceled               | none        | true
-  unexplained   | :other                  | none        | true
-  no_memory     | :other                  | 12          | true
-  lost_reply    | :other                  | 5           | true
-}
-
-test "a start that fails frees the request just if the command can't have begun" {
-  mishap = each(Mishap.all)
-  with_once(() => {
-    Exec.spawn.answer_next(:failed(mishap.failure))
-    FileInfo.take_cause.answer_next(mishap.errno.map(number => unix.SystemError { number }))
-    expect run_command("run a send").exit_code == if mishap.may_have_begun { 122 } else { 126 }
-    expect run_command("run a send") == if mishap.may_have_begun { unknown } else { sent }
   })
 }

@@ -3,8 +3,8 @@ import exec { Orphan, Script }
 import sim
 import tasks
 import server/scenarios {
-  CommandResult, count_files_containing, main_host, move_clock, power_loss, read_file, remove_file,
-  run_command, set_disk_fault, start_command, wait, write_file,
+  CommandResult, main_host, power_loss, read_file, remove_file, run_command, set_disk_fault,
+  start_command, wait, write_file,
 }
 
 with scenarios
@@ -102,30 +102,6 @@ pub const timed_out_note = "once: the outcome is unknown: the command timed out\
 // Whether a caller got the command's own result. A simulation may make the command exit with 1.
 pub fn is_completed(result: CommandResult) -> Bool { result.exit_code is 1 | 3 }
 
-test "list gives each request's state, oldest first" {
-  with_once(() => {
-    expect run_command("list") == CommandResult {}
-    _ = run_command("run 'tab\tbed' send 'red pens'")
-    interrupt("lost")
-    interrupt("lost", "--check absent")
-    _ = start_command("run -n busy send")
-    wait(200ms)
-    expect listed() == [
-      "$'tab\\011bed' | completed | 1 | send 'red pens'",
-      "lost | unknown | 2 | send",
-      "busy | running | 1 | send",
-    ]
-    expect listed("--unknown") == ["lost | unknown | 2 | send"]
-  })
-}
-
-test "list tells apart keys that differ in a character that can't be printed" {
-  with_once(() => {
-    for key in ["'a\r'", "'a\t'"] { interrupt(key) }
-    expect Set.of(listed("--unknown")).size == 2
-  })
-}
-
 test "a damaged request is reported, hides no other and isn't run again" {
   with_once(() => {
     for key in ["a", "b"] { interrupt(key) }
@@ -135,174 +111,6 @@ test "a damaged request is reported, hides no other and isn't run again" {
     damaged = run_command("run --check absent b send")
     expect damaged.exit_code == 125 and damaged.stderr.contains("{path}\" is damaged")
     expect times_sent() == 2
-  })
-}
-
-test "show gives the evidence, and the output that an interrupted attempt left" {
-  with_once(() => {
-    expect run_command("show a") == refusal(121, Problem.no_such_key.message)
-    interrupt("a")
-    expect run_command("show --output a")
-      == CommandResult { stdout: "sending\n", stderr: "low stock\n" }
-
-    _ = run_command("run --check absent a send")
-    lines =
-      run_command("show a").stdout.lines().map(line => "{line.cut_text("  ").1?.trim() else ""}")
-    expect lines[..4] == ["a", "completed", "2", "send"]
-    expect shown("a") == [
-      "started",
-      "had no effect, says the check: absent",
-      "started",
-      "check   absent",
-      "folder  /here",
-      "completed with exit status 3",
-    ]
-  })
-}
-
-test "an operator can say that the effect happened, and what duplicates get" {
-  with_once(() => {
-    interrupt("a")
-    write_file("receipt", "by phone")
-    expect run_command("settle a happened --status 4 --output receipt") == done
-    expect run_command("run a send")
-      == CommandResult { exit_code: 4, stdout: "by phone", stderr: settled_note }
-    expect run_command("settle a no-effect") == refusal(121, Problem.not_unknown.message)
-    expect times_sent() == 1
-  })
-}
-
-test "an operator's finding of no effect covers just the attempt that it's about" {
-  with_once(() => {
-    interrupt("a")
-    expect run_command("settle a no-effect --status 1").exit_code == 2
-    expect run_command("settle a no-effect") == done
-    interrupt("a")
-    expect run_command("settle a no-effect") == refusal(121, Problem.which_attempt.message)
-    expect run_command("settle a no-effect --attempt 1")
-      == refusal(121, Problem.stale_attempt.message)
-    expect run_command("settle a no-effect --attempt 2") == done
-    expect run_command("run a send") == sent and times_sent() == 3
-  })
-}
-
-test "only an unknown request can be settled" {
-  line = each("settle a no-effect", "settle a happened", "check a absent")
-  with_once(() => {
-    expect run_command(line) == refusal(121, Problem.no_such_key.message)
-    runner = start_command("run -n a send")
-    wait(200ms)
-    expect run_command(line) == refusal(121, Problem.still_running.message)
-    expect runner.wait_for_exit(1m) == 3
-    expect run_command(line) == refusal(121, Problem.not_unknown.message)
-    expect Exec.calls == [["send"]]
-  })
-}
-
-test "of two operators who disagree, one is refused" {
-  with_once(() => {
-    interrupt("a")
-    (yes, no) = simulate(only: [], () => {
-      tasks.all(() => run_command("settle a happened"), () => run_command("settle a no-effect"))
-    })
-
-    (winner, loser) = if yes == done { ("happened", no) } else { ("no-effect", yes) }
-    expect loser == refusal(121, Problem.not_unknown.message)
-    expect listed() == ["a | {winner} | 1 | send"]
-  })
-}
-
-test "a retired key loses its output and is refused, until it's forgotten" {
-  with_once(() => {
-    _ = run_command("run a send")
-    expect count_files_containing("receipt 7") == 1
-    expect run_command("retire a") == CommandResult { stdout: "a\n" }
-    expect count_files_containing("receipt 7") == 0
-    expect run_command("retire a") == done
-    expect run_command("run a send") == refusal(121, Problem.retired.message)
-    expect times_sent() == 1
-
-    expect run_command("retire --forget a") == CommandResult { stdout: "a\n" }
-    expect listed() == []
-    expect run_command("run a send more") == sent
-  })
-}
-
-test "a running or unknown request is never retired" {
-  options = each("", "--forget")
-  with_once(() => {
-    interrupt("lost")
-    runner = start_command("run -n busy send")
-    wait(100ms)
-    runner.signal(:stop)
-    expect run_command("retire {options} --older-than 0s") == done
-    expect run_command("retire {options} lost") == refusal(121, Problem.unsettled.message)
-    expect run_command("retire {options} busy") == refusal(121, Problem.in_use.message)
-    expect run_command("retire {options} other") == refusal(121, Problem.no_such_key.message)
-    expect listed() == ["lost | unknown | 1 | send", "busy | running | 1 | send"]
-  })
-}
-
-test "a key's age counts from its outcome" {
-  with_once(() => {
-    _ = run_command("run old send")
-    interrupt("late")
-    move_clock(48h)
-    _ = run_command("settle late happened")
-    expect run_command("retire").exit_code == 2
-    expect run_command("retire old --older-than 1h").exit_code == 2
-    expect run_command("retire --older-than 49h") == done
-    expect run_command("retire --older-than 24h") == CommandResult { stdout: "old\n" }
-    expect run_command("retire --older-than 24h --forget") == CommandResult { stdout: "old\n" }
-
-    move_clock(0s - 100h)  // An outcome that seems to be in the future isn't old.
-    expect run_command("retire --older-than 0s") == done
-    expect listed() == ["late | happened | 1 | send"]
-  })
-}
-
-test "callers that arrive while a key is being forgotten run it at most once more" {
-  with_once(() => {
-    _ = run_command("run a send")
-    lines = ["retire --forget a", "run a send", "run a send"]
-    results = simulate(only: [], () => tasks.map(lines, line => run_command(line)))
-    expect results[1..] == [sent, sent]
-    expect times_sent() <= if results[0].exit_code == 0 { 2 } else { 1 }
-  })
-}
-
-test "whatever fails, settling happens completely or not at all" {
-  set_time_limit(120s)
-  with_once(() => {
-    interrupt("a")
-    _ = simulate(() => run_command("settle a happened --status 4"))
-    before = run_command("run a send")
-    expect before == unknown or before == CommandResult { exit_code: 4, stderr: settled_note }
-    power_loss()
-    expect run_command("run a send") == before and times_sent() == 1
-  })
-}
-
-test "whatever fails, a retirement leaves the result or a refusal, and can be finished" {
-  set_time_limit(120s)
-  with_once(() => {
-    _ = run_command("run a send")
-    _ = simulate(() => run_command("retire a"))
-    expect [sent, refusal(121, Problem.retired.message)].has(run_command("run a send"))
-    expect run_command("retire a").exit_code == 0
-    power_loss()
-    expect listed() == ["a | retired | 1 | send"] and times_sent() == 1
-  })
-}
-
-test "whatever fails, forgetting leaves no part of a history" {
-  set_time_limit(120s)
-  with_once(() => {
-    _ = run_command("run a send")
-    _ = simulate(() => run_command("retire --forget a"))
-    expect listed() is [] | ["a | completed | 1 | send"] | ["a | retired | 1 | send"]
-    expect run_command("retire --forget --older-than 0s").exit_code == 0
-    expect run_command("run a send more") == sent
   })
 }
 

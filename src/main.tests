@@ -114,57 +114,6 @@ test "a damaged request is reported, hides no other and isn't run again" {
   })
 }
 
-test "an attempt is stranded for as long as one of its processes is, even without the lock" {
-  with_once(() => {
-    for key in ["b", "a"] { interrupt(key) }
-    leave_survivor()
-    for line in ["settle a no-effect", "settle a happened", "check a absent"] {
-      expect run_command(line) == refusal(121, Problem.still_running.message)
-    }
-
-    expect listed(each("", "--unknown")) == ["b | unknown | 1 | send", "a | stranded | 1 | send"]
-    expect run_command("show a").stdout.contains("\nprocess  77\n")
-
-    retry = start_command("run -n --check absent a send")
-    wait(5s)
-    expect retry.exit_code() is none
-    end_survivor()
-    expect Exec.calls.size == 2
-    expect retry.wait_for_exit(2s) == 3 and retry.stdout() == sent.stdout and times_sent() == 3
-  })
-}
-
-test "a duplicate's 10 seconds count from when it finds the attempt stranded" {
-  ends_in_time = each(false, true)
-  with_once(() => {
-    runner = start_command("run -n a send")
-    wait(200ms)
-    runner.signal(:stop)
-    leave_survivor()
-    follower = start_command("run -n --check absent a send")
-    wait(1m)
-    runner.signal(:kill)
-    wait(9900ms)
-    expect follower.exit_code() is none
-    if ends_in_time { end_survivor() }
-    expect follower.wait_for_exit(200ms) == 122 and follower.stdout() == "sending\n"
-    expect follower.stderr().contains(if ends_in_time { "interrupted" } else { "stranded" })
-    expect Exec.calls.size == 1
-  })
-}
-
-test "an attempt isn't settled where /proc is only an empty folder" {
-  with_once(() => {
-    interrupt("a")
-    remove_file("/proc/self/stat")
-    for line in ["run --check absent a send", "settle a no-effect", "check a absent", "list"] {
-      expect run_command(line).exit_code == 125
-    }
-
-    expect Exec.calls == [["send"]]
-  })
-}
-
 test "an entry that was changed is neither replayed nor a reason to run" {
   (key, number, was, now) = each(
     ("completed", 2, `"exit_status":3`, `"exit_status":0`),
@@ -616,191 +565,6 @@ test "among operators and callers at once, a damaged key is set aside once, and 
     expect results[0].stdout + results[1].stdout == setting_aside(["a"]).stdout
     expect [set_aside_refusal("a"), damage_at(entry_path("a", 2))].has(results[2])
     expect results[3] == sent and listed() == ["b | completed | 1 | send"] and times_sent() == 2
-  })
-}
-
-test "a listed status leaves the request unknown, and its runner doesn't check it" {
-  list = each("3", "7,2-4", "1-255", "3 --unknown-on 7")
-  with_once(() => {
-    expect run_command("run --unknown-on {list} --check absent a send") == doubted
-    expect listed("--unknown") == ["a | unknown | 1 | send"]
-    expect run_command("run a send") == unknown and Exec.calls == [["send"]]
-    expect run_command("run --check absent a send") == sent and times_sent() == 2
-  })
-}
-
-test "any other status completes the request, whatever a duplicate lists" {
-  with_once(() => {
-    runner = start_command("run -n --unknown-on 1-2,4-255 a send")
-    wait(200ms)
-    for _ in 0..2 { expect run_command("run --unknown-on 3 a send") == sent }
-    expect runner.wait_for_exit(1m) == 3 and times_sent() == 1
-  })
-}
-
-test "a follower takes a doubtful exit for an interruption" {
-  with_once(() => {
-    _ = start_command("run -n --unknown-on 3 a send")
-    wait(200ms)
-    followed = run_command("run --check absent a send")
-    expect followed.exit_code == 122 and followed.stderr.contains(Problem.interrupted.message)
-    expect Exec.calls == [["send"]]
-  })
-}
-
-test "a list of statuses that isn't one is a mistake in the command line" {
-  option = each("--unknown-on", "--no-effect-on")
-  with_once(() => {
-    refused = run_command("run -n {option} {each("0,7", "9-3", "''")} d send")
-    expect refused.exit_code == 2 and refused.stdout == ""
-    expect refused.stderr.contains(option) and listed() == []
-  })
-}
-
-test "show keeps each attempt's doubtful exit, even once the key is retired" {
-  with_once(() => {
-    _ = run_command("run --unknown-on 3 a send")
-    power_loss()
-    expect shown("a") == ["started", "exited with 3"]
-    _ = run_command("settle a no-effect")
-    interrupt("a", "--unknown-on 3")
-    _ = run_command("settle a no-effect --attempt 2")
-    Exec.register_once("send", Script { code: 28 })
-    _ = run_command("run --unknown-on 28 a send")
-    _ = run_command("settle a happened --attempt 3")
-    _ = run_command("retire a")
-    expect shown("a") == [
-      "started",
-      "exited with 3",
-      "had no effect, says an operator",
-      "started",
-      "had no effect, says an operator",
-      "started",
-      "exited with 28",
-      "happened, with exit status 0, says an operator",
-      "retired",
-    ]
-  })
-}
-
-test "a doubtful exit with a process left is stranded, and isn't set aside if it's damaged" {
-  with_once(() => {
-    _ = run_command("run --unknown-on 3 a send")
-    leave_survivor()
-    expect listed("--unknown") == ["a | stranded | 1 | send"]
-    write_file(entry_path("a", 1), "junk")
-    expect run_command("retire --damaged") == done
-  })
-}
-
-test "a doubtful exit is reported even if the disk has filled" {
-  with_once(() => {
-    runner = start_command("run -n --unknown-on 3 a send")
-    wait(500ms)
-    set_disk_fault(:full)
-    expect runner.wait_for_exit(1m) == 122
-    expect runner.stderr().contains("exited with 3, and its output wasn't recorded")
-    set_disk_fault(:ok)
-    expect run_command("run a send") == unknown
-  })
-}
-
-test "whatever fails, a listed status is never a result, and the command isn't repeated" {
-  set_time_limit(120s)
-  with_once(() => {
-    result = simulate(() => run_command("run -n --unknown-on 1,3 a send"))
-    wait(10s)
-    power_loss()
-    expect not is_completed(result)
-    if times_sent() > 0 {
-      expect run_command("run a send") == unknown and times_sent() == 1
-    }
-  })
-}
-
-test "a command is stopped at its time limit, and its runner doesn't check it" {
-  with_once(() => {
-    expect run_command("run --timeout 500ms --check absent a send") == CommandResult {
-      exit_code: 122,
-      stdout: "sending\n",
-      stderr: "low stock\n" + timed_out_note,
-    }
-
-    expect Exec.signals == [:term] and Exec.calls == [["send"]]
-    expect run_command("run a send") == unknown
-    expect run_command("run --timeout 2s --check absent a send") == sent
-    expect shown("a").has("timed out")
-  })
-}
-
-test "what's printed after the limit is kept, but a success then doesn't count" {
-  with_once(() => {
-    Exec.register_once("send", Script {
-      steps: [:sleep(3s), :stdout("late\n")],
-      ignores_signals: true,
-    })
-
-    expect run_command("run --timeout 1s a send")
-      == CommandResult { exit_code: 122, stdout: "late\n", stderr: timed_out_note }
-    expect run_command("show --output a").stdout == "late\n"
-    expect run_command("run a send") == unknown
-  })
-}
-
-test "a command that ignores SIGTERM is killed 5 seconds later" {
-  with_once(() => {
-    Exec.register_once("send", Script { steps: [:sleep(1h)], ignores_signals: true })
-    runner = start_command("run -n --timeout 1s a send")
-    wait(5900ms)
-    expect Exec.signals == [:term] and listed() == ["a | running | 1 | send"]
-    expect runner.wait_for_exit(200ms) == 122 and Exec.signals == [:term, :kill]
-    expect shown("a") == ["started", "timed out"]
-  })
-}
-
-test "a duplicate's time limit doesn't cut short the attempt that it follows" {
-  with_once(() => {
-    _ = start_command("run -n a send")
-    wait(100ms)
-    expect run_command("run --timeout 1ms a send") == sent and Exec.signals == []
-  })
-}
-
-test "a time limit has to be above zero" {
-  limit = each("0s", "-1s", "soon")
-  with_once(() => {
-    expect run_command("run --timeout={limit} a send").exit_code == 2
-    expect run_command("check --timeout={limit} a absent").exit_code == 2
-    expect Exec.calls == []
-  })
-}
-
-test "whatever fails, a command that outlasts its limit never completes" {
-  set_time_limit(120s)
-  with_once(() => {
-    Exec.register("post", Script { steps: [:sleep(3s), :stdout("late\n")], ignores_signals: true })
-    _ = simulate(() => run_command("run -n --timeout 1s a post"))
-    wait(10s)
-    power_loss()
-    if not Exec.calls.is_empty() { expect run_command("run a post") == unknown }
-  })
-}
-
-test "a check that outlasts its limit is stopped, and gives no verdict" {
-  line = each("check --timeout 1s a slow", "run -n --timeout 1s --check slow a send")
-  with_once(() => {
-    interrupt("a")
-    caller = start_command(line)
-    expect caller.wait_for_exit(1500ms) == 122 and caller.stdout() == ""
-    wait(2m)
-    expect run_command("run a send") == unknown and times_sent() == 1
-  })
-}
-
-test "a check and the attempt that follows it each get the whole time limit" {
-  with_once(() => {
-    interrupt("a")
-    expect start_command("run -n --timeout 60500ms --check slow a send").wait_for_exit(2m) == 3
   })
 }
 

@@ -1,4 +1,4 @@
-// A model of one key, written from README.md. It shares no code with the program.
+// A model of one key, written from README.md. Keep it apart from the code that it checks.
 import server/scenarios { CommandResult, power_loss, run_command }
 import ../main {
   end_survivor, interrupt, leave_survivor, listed, refusal, sent, settled_note, times_sent, unknown,

@@ -187,7 +187,7 @@ test "whatever fails, a key that's set aside never runs again, and a sound one i
   with_once(() => {
     _ = run_command("run a send")
     interrupt("b")
-    power_loss()  // As above.
+    power_loss()  // What was never synced goes now, so that the files can be compared later.
     write_file(entry_path("a", 2), "junk")
     files = files_of("a")
     first = simulate(() => run_command("retire --damaged"))

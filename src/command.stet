@@ -9,6 +9,7 @@ import ./ending { Ending, Observations, Terms }
 import ./history { Request }
 import ./input { Input }
 import ./leftovers { Leftovers }
+import ./problem { Status }
 import ./recording { Recorder }
 import ./store { Slot }
 import ./survivors
@@ -111,7 +112,10 @@ pub fn execute(
 
   // This comes first, or a runner that's held up as the command starts would give it longer.
   began = Clock.monotonic()
-  started = start(request, given, attempt_id, lock) catch e { return :not_started(125, "{e}") }
+  started = start(request, given, attempt_id, lock) catch e {
+    return :not_started(Status.broken.code, "{e}")
+  }
+
   child = match take started {
     :started(running) => running
     :not_runnable => return :not_started(126, "it isn't a program")

@@ -11,12 +11,12 @@ import ./history { Request, Substitute }
 import ./input
 import ./inspect
 import ./playback
-import ./problem { NamesDescriptor, Problem, Stranded }
+import ./problem { Problem, Status }
 import ./retire
 import ./run
 import ./settle
 import ./statuses { Statuses }
-import ./store { Damaged, SetAside }
+import ./store
 import ./survivors
 
 // The command is only executed by the process that has just created its start entry, and for the
@@ -249,7 +249,7 @@ fn dispatch() -> u8 {
   root = records_folder(once.dir)
   match once.action {
     :run(key, rest, options) => return run_request(root, key, command_words(rest), options)
-    :list(options) => if not inspect.list(root, options.unknown) { return problem.broken_exit_code }
+    :list(options) => if not inspect.list(root, options.unknown) { return Status.broken.code }
     :show(key, options) => {
       slot = open_key(root, key)
       if options.output { inspect.show_output(slot) } else { inspect.show(slot) }
@@ -257,7 +257,7 @@ fn dispatch() -> u8 {
     :check(key, line, options) => match (key, options.all) {
       (some(named), false) => checks.one(open_key(root, named), line, options.timeout else forever)
       (none, true) => if not checks.all(root, options.timeout else forever) {
-        return problem.broken_exit_code
+        return Status.broken.code
       }
       else => fail cli.invalid("once", "check needs either a key or --all")
     }
@@ -267,12 +267,12 @@ fn dispatch() -> u8 {
         fail cli.invalid("once", "--damaged can't go with a key, --older-than or --forget")
       }
 
-      if not retire.set_aside_damaged(root) { return problem.broken_exit_code }
+      if not retire.set_aside_damaged(root) { return Status.broken.code }
     }
     :retire(key, options) => match (key, options.older_than) {
       (some(named), none) => retire.by_key(root, named, options.forget)
       (none, some(age)) => if not retire.by_age(root, age, options.forget) {
-        return problem.broken_exit_code
+        return Status.broken.code
       }
       else =>
         fail cli.invalid("once", "retire needs either a key or --older-than, or else --damaged")
@@ -289,16 +289,12 @@ fn main() -> u8 {
   dispatch() catch e {
     match e {
       cli.Error(usage) => cli.report(usage)
-      settings.Invalid(setting) => problem.report(2, "{setting}")
-      Problem(refusal) => problem.report(refusal.exit_code, refusal.message)
-      NamesDescriptor(named) => problem.report(problem.refused_exit_code, named.message())
-      Stranded(attempt) => problem.report(Problem.unknown.exit_code, attempt.message())
-      SetAside(key) => problem.report(Problem.retired.exit_code, "refused: {key}")
-      Damaged(file) => problem.report(problem.broken_exit_code, "{file}")
+      settings.Invalid(setting) => problem.report(Status.misused.code, "{setting}")
+      Problem(reason) => problem.report(reason.status.code, "{reason}")
       io.Error(failure) => if failure.reason is :closed {
-        141  // The reader has gone, as after `| head`.
+        Status.reader_gone.code  // As after `| head`.
       } else {
-        problem.report(problem.broken_exit_code, failure.unquoted())
+        problem.report(Status.broken.code, failure.unquoted())
       }
     }
   }

@@ -5,7 +5,7 @@ import net
 import system { Stdout }
 import tasks
 import ./history { Attempt, Completion, Event, History, Seal }
-import ./problem { Stranded }
+import ./problem { Problem }
 import ./recording { Player, stream_in }
 import ./sealing
 import ./store { Slot }
@@ -136,7 +136,7 @@ fn wait_while_stranded(slot: Slot, started: History, attempt: Attempt) {
     time_left = deadline - Clock.monotonic()
     if time_left <= 0s {
       // The lock shows that it's stranded, even to a caller who can't read /proc.
-      fail Stranded { pid: survivors.find(attempt.id, survivor) catch _ { none } }
+      fail Problem.stranded(survivors.find(attempt.id, survivor) catch _ { none })
     }
 
     pause = min(next_pause(pause, false), time_left)

@@ -1,44 +1,61 @@
-// The ways that a call can end without the command's own result. The exit codes are high, as those
-// of env and timeout are, to stay clear of the ones that commands use.
+// The ways that a call can end without the command's own result.
 import io
 import system
 
-pub const refused_exit_code: u8 = 121
-pub const broken_exit_code: u8 = 125
-
-pub table Problem     | exit_code: u8 | message: Str {
-  different_arguments | 121           | "refused: the key was used with different arguments"
-  different_input     | 121           | "refused: the key was used with different input"
-  retired             | 121           | "refused: the key is retired"
-  own_attempt         | 121           | "refused: the request's own command made this call, so it would wait for itself"
-  unknown             | 122           | "the outcome is unknown: an attempt was interrupted and isn't settled"
-  interrupted         | 122           | "the attempt was interrupted, so its output is incomplete"
-  had_no_effect       | 122           | "the attempt that this call followed had no effect, so call again"
-  no_verdict          | 122           | "the outcome is still unknown: the check gave no verdict"
-  some_unknown        | 122           | "some outcomes are still unknown"
-  no_saved_check      | 121           | "refused: the latest attempt has no saved check, so give a line"
-  no_such_key         | 121           | "refused: no request has that key"
-  still_running       | 121           | "refused: the request is still running"
-  not_unknown         | 121           | "refused: the request's outcome is already known"
-  which_attempt       | 121           | "refused: the request has had several attempts, so name the latest with --attempt"
-  stale_attempt       | 121           | "refused: that isn't the request's latest attempt"
-  in_use              | 121           | "refused: the key is in use"
-  unsettled           | 121           | "refused: the request has no outcome, so settle it first"
+// The program's own exit statuses. Most are high, as those of env and timeout are, to stay clear of
+// the ones that commands use.
+pub table Status | code: u8 {
+  misused        | 2
+  refused        | 121
+  unknown        | 122
+  broken         | 125
+  reader_gone    | 141
 }
 
-// A duplicate has waited long enough for an attempt's processes. `pid` is one, if any can be seen.
-pub data Stranded { pid: Int? }
-
-pub fn Stranded.message(self) -> Text {
-  process = if @pid is some(pid) { "process {pid}" } else { "one of its processes" }
-  "the attempt is stranded: its runner has gone, but {process} is still running"
+// Every failure of the program's own. In a message, %s stands for what the case holds.
+pub table Problem              | status: Status | message: Str {
+  different_arguments          | :refused       | "refused: the key was used with different arguments"
+  different_input              | :refused       | "refused: the key was used with different input"
+  retired                      | :refused       | "refused: the key is retired"
+  set_aside(folder: Text)      | :refused       | "refused: the key was set aside as damaged, in %s"
+  names_descriptor(path: Text) | :refused       | "refused: the command can't get your descriptors, so use standard input for %s"
+  own_attempt                  | :refused       | "refused: the request's own command made this call, so it would wait for itself"
+  no_saved_check               | :refused       | "refused: the latest attempt has no saved check, so give a line"
+  no_such_key                  | :refused       | "refused: no request has that key"
+  still_running                | :refused       | "refused: the request is still running"
+  not_unknown                  | :refused       | "refused: the request's outcome is already known"
+  which_attempt                | :refused       | "refused: the request has had several attempts, so name the latest with --attempt"
+  stale_attempt                | :refused       | "refused: that isn't the request's latest attempt"
+  in_use                       | :refused       | "refused: the key is in use"
+  unsettled                    | :refused       | "refused: the request has no outcome, so settle it first"
+  unknown                      | :unknown       | "the outcome is unknown: an attempt was interrupted and isn't settled"
+  stranded(pid: Int?)          | :unknown       | "the attempt is stranded: its runner has gone, but %s is still running"
+  interrupted                  | :unknown       | "the attempt was interrupted, so its output is incomplete"
+  had_no_effect                | :unknown       | "the attempt that this call followed had no effect, so call again"
+  no_verdict                   | :unknown       | "the outcome is still unknown: the check gave no verdict"
+  some_unknown                 | :unknown       | "some outcomes are still unknown"
+  // A file isn't as this program left it. Nothing is run or replayed on its word.
+  damaged(path: Text)          | :broken        | "%s is damaged"
 }
 
-// The command names this descriptor of its caller's.
-pub data NamesDescriptor { path: Text }
+pub Problem is Shown {
+  fn text(self) -> LogLine { system.unquoted_line(@message.replace("%s", @detail())) }
+}
 
-pub fn NamesDescriptor.message(self) -> Text {
-  "refused: the command can't get your descriptors, so use standard input for {@path}"
+fn Problem.detail(self) -> Text {
+  match self {
+    :set_aside(path) | :damaged(path) => quoted(path)
+    :names_descriptor(path) => path
+    :stranded(some(pid)) => "process {pid}"
+    :stranded(none) => "one of its processes"
+    else => ""
+  }
+}
+
+// A LogLine quotes and escapes the text that it begins with.
+fn quoted(path: Str) -> Text {
+  line: LogLine = "{path}"
+  "{line}"
 }
 
 // Prints the message on standard error, and returns the code.

@@ -2,8 +2,8 @@
 // for its stream, its size as four little-endian bytes, and then its contents.
 import io
 import ./history { Seal }
+import ./problem { Problem }
 import ./sealing { Sealer }
-import ./store { Damaged }
 
 const header_size = 5
 const buffer_size = 64 << 10
@@ -143,8 +143,8 @@ pub fn Player.next(edit self) -> Chunk? {
   }
 
   header = try @file.read_exact(@sealer.size, header_size)
-  stream = Stream.all.first_where(known => known.tag == header[0])
-    else fail Damaged { path: @file.name }
+  stream =
+    Stream.all.first_where(known => known.tag == header[0]) else fail Problem.damaged(@file.name)
   size = Int(header.le32(1) else panic("the header is whole"))
   start = @sealer.size + header_size
 
@@ -178,14 +178,14 @@ pub fn Player.verify(self, seal: Seal) {
     if count < buffer.size { break }
   }
 
-  if found.seal() != seal { fail Damaged { path: @file.name } }
+  if found.seal() != seal { fail Problem.damaged(@file.name) }
 }
 
 // Fails unless what it has played is exactly what the recorder sealed.
 pub fn Player.check_end(self, seal: Seal) {
   claim if succeeds { sealing.is_seal_of(seal, @sealer.contents) }
 
-  if @sealer.seal() != seal { fail Damaged { path: @file.name } }
+  if @sealer.seal() != seal { fail Problem.damaged(@file.name) }
 }
 
 // Each stream that a player has handed out is that stream of the bytes that it has sealed.

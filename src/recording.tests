@@ -40,5 +40,5 @@ test "a recording that was changed, cut or extended doesn't pass for the origina
   }
 
   io.save("whole", bytes)
-  expect Player.open("whole").verify(seal) fails Damaged { .. }
+  expect Player.open("whole").verify(seal) fails :damaged(_)
 }

@@ -5,7 +5,7 @@ import system { Stdout }
 import ./history { History }
 import ./inspect
 import ./problem { Problem }
-import ./store { InUse, Slot }
+import ./store { Slot }
 
 // Whether the request has had a known outcome for at least `age`. Retiring it doesn't reset that.
 pub fn is_due(known: History, now: Moment, age: Duration) -> Bool {
@@ -34,13 +34,12 @@ fn retire_key(root: Path, key: Str, forgets: Bool) -> Text? {
   claim before Slot.remove_attempt_files(target, _) { may_discard(target) }
   claim before Slot.forget(target, _, _) { forgets and may_discard(target) }
 
-  slot = store.open_alone(root, store.name_of(key)) catch InUse(_) { fail Problem.in_use }
-  found = slot else fail Problem.no_such_key
-  known = found.read()
+  slot = store.open_alone(root, store.name_of(key)) else fail Problem.no_such_key
+  known = slot.read()
   match known.latest() {
     none => fail Problem.no_such_key
     some(:started(_)) => fail Problem.unsettled
-    some(_) => retire(root, found, known, forgets)
+    some(_) => retire(root, slot, known, forgets)
   }
 }
 
@@ -57,7 +56,7 @@ fn retire_if_due(root: Path, name: Str, now: Moment, age: Duration, forgets: Boo
 
   // Looking first spares the keys that aren't due from being locked, or waited for.
   if not looks_due(root, name, now, age) { return none }
-  slot = try (store.open_alone(root, name) catch InUse(_) { none })
+  slot = try (store.open_alone(root, name) catch Problem.in_use { none })
   known = slot.read()
   if is_due(known, now, age) { retire(root, slot, known, forgets) } else { none }
 }
@@ -107,7 +106,7 @@ fn set_aside_if_damaged(root: Path, name: Str) -> Bool {
 
   // Looking first spares the sound keys from being locked, or waited for.
   if not looks_damaged(root, name) { return false }
-  slot = (store.open_alone(root, name) catch InUse(_) { none }) else return false
+  slot = (store.open_alone(root, name) catch Problem.in_use { none }) else return false
   if not slot.is_damaged() or slot.may_be_stranded() { return false }
   slot.set_aside(root)
   true

@@ -6,7 +6,7 @@ import ./ending { Ending, Terms }
 import ./history { Attempt, Completion, Event, History, Request, SavedCheck, Seal }
 import ./input { Input }
 import ./playback { Playback }
-import ./problem { NamesDescriptor, Problem }
+import ./problem { Problem, Status }
 import ./recording { Player, Recorder }
 import ./settle
 import ./store { AttemptFiles, Slot }
@@ -178,7 +178,7 @@ fn try_to_run(
     }
   }
 
-  if descriptors.named_in(request.command) is some(path) { fail NamesDescriptor { path } }
+  if descriptors.named_in(request.command) is some(path) { fail Problem.names_descriptor(path) }
 
   files = slot.prepare_attempt()
   attempt = Attempt { request, id: files.id, check: check.map(line => check_here(line)) }
@@ -206,7 +206,7 @@ fn try_to_run(
     }
     :not_started(status, reason) => problem.report(status, "can't run the command: {reason}")
     :doubtful(_, reason) | :cut_off(reason) =>
-      problem.report(Problem.unknown.exit_code, "the outcome is unknown: {reason}")
+      problem.report(Status.unknown.code, "the outcome is unknown: {reason}")
   }
 }
 

@@ -17,24 +17,11 @@ import sha256
 import system
 import ./chain { Link }
 import ./history { Attempt, Doubt, Entry, Event, History }
+import ./problem { Problem }
 import ./survivors
 
 // Long enough for a listing or a short replay to let go of a folder.
 pub const glance = 1s
-
-// A file isn't as this program left it. Nothing is run or replayed on its word.
-pub data Damaged { path: Text }
-
-pub Damaged is Shown {
-  fn text(self) -> LogLine { "{@path} is damaged" }
-}
-
-// The key was damaged, and an operator has put it out of use.
-pub data SetAside { folder: Text }
-
-pub SetAside is Shown {
-  fn text(self) -> LogLine { "the key was set aside as damaged, in {@folder}" }
-}
 
 // A key's folder, which stays in place until this is dropped.
 pub type Slot { pub readonly name: Text, path: Path, lock: io.Lock }
@@ -51,7 +38,7 @@ fn usable_folder(root: Path, name: Str) -> Path {
   path: Path = "{root}/{name}"
   if io.exists(aside_marker_path(root, name)) {
     io.sync(root)  // Its writer may have been killed before it did.
-    fail SetAside { folder: "{path.display()}" }
+    fail Problem.set_aside("{path.display()}")
   }
 
   path
@@ -87,8 +74,6 @@ pub fn open(root: Path, name: Str, wait: Duration = forever) -> Slot? {
   slot_if_in_place(root, name, folder, folder.lock(wait, shared: true))
 }
 
-pub data InUse {}
-
 // Like `open`, but keeps everyone else out.
 pub fn open_alone(root: Path, name: Str) -> Slot? {
   claim if succeeds and result is some(slot) {
@@ -101,7 +86,7 @@ pub fn open_alone(root: Path, name: Str) -> Slot? {
 
   path = usable_folder(root, name)
   folder = io.Folder.open_to_edit(path) catch io.Error { reason: :missing, .. } { return none }
-  lock = folder.lock(wait: glance) catch io.Error { reason: :busy, .. } { fail InUse {} }
+  lock = folder.lock(wait: glance) catch io.Error { reason: :busy, .. } { fail Problem.in_use }
   slot_if_in_place(root, name, folder, lock)
 }
 
@@ -115,7 +100,7 @@ fn slot_if_in_place(root: Path, name: Str, folder: io.Folder, take lock: io.Lock
 }
 
 // Visits the name of each key's folder, as `visit_each` does.
-pub fn each_name(root: Path, visit: fn(Str) fails io.Error | Damaged | SetAside) -> Bool {
+pub fn each_name(root: Path, visit: fn(Str) fails io.Error | Problem) -> Bool {
   names = io.list_names(root) catch io.Error { reason: :missing, .. } { return true }
 
   // A process that was killed while forgetting a key may not have synced its absence.
@@ -127,11 +112,11 @@ pub fn each_name(root: Path, visit: fn(Str) fails io.Error | Damaged | SetAside)
 // Visits each of some keys. One that fails is reported, and doesn't hide the others. One that's set
 // aside is passed over. Returns whether the rest all succeeded. It stops if the reader of the
 // output has gone.
-pub fn visit_each<T>(keys: [T], visit: fn(T) fails io.Error | Damaged | SetAside) -> Bool {
+pub fn visit_each<T>(keys: [T], visit: fn(T) fails io.Error | Problem) -> Bool {
   var is_whole = true
   for key in keys {
     visit(key) catch e {
-      if e is SetAside(_) { continue }
+      if e is Problem(:set_aside(_)) { continue }
       if e is io.Error(failure) and failure.reason is :closed { fail failure }
       Log.line("once: {e}")
       is_whole = false
@@ -160,7 +145,7 @@ pub fn Slot.read(self) -> History {
   var known = History.new(), link = Link.first(@name)
   for number in 1..=(numbers.max() else 0) {
     path = @entry_path(number)
-    damaged = Damaged { path: "{path.display()}" }
+    damaged = Problem.damaged("{path.display()}")
     saved = io.read(path) catch io.Error { reason: :missing, .. } { fail damaged }
     entry = link.decode(saved) else fail damaged
     if not known.add(entry) { fail damaged }
@@ -406,13 +391,13 @@ pub fn Slot.forget(self, root: Path, known: History) {
 // that fails for any other reason fails this too.
 pub fn Slot.is_damaged(self) -> Bool {
   claim if succeeds and result {
-    Slot.read failed Damaged { .. }
+    Slot.read failed Problem.damaged(_)
       or Slot.is_locked failed io.Error { reason: :missing, .. }
         and last Slot.read returned known
         and known.latest() is some(:started(_))
   }
 
-  known = @read() catch Damaged(_) { return true }
+  known = @read() catch Problem.damaged(_) { return true }
   if known.latest() is some(:started(attempt)) {
     _ = @is_locked(attempt.id) catch io.Error { reason: :missing, .. } { return true }
   }
@@ -432,7 +417,7 @@ pub fn Slot.may_be_stranded(self) -> Bool {
   lock_ids = names.filter_map(name => name.strip_suffix(".lock"))
   if lock_ids.any(id => @is_locked(id)) { return true }
 
-  known = @read() catch Damaged(_) { History.new() }
+  known = @read() catch Problem.damaged(_) { History.new() }
   census = survivors.census()
   if known.latest_attempt() is some(attempt) { return census.survivor_of(attempt.id) is not none }
   output_ids = names.filter_map(name => name.strip_suffix(".output"))

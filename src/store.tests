@@ -50,7 +50,7 @@ test "a missing, unreadable or impossible entry is damage, and not an unused key
     else => io.copy_file(first, slot.entry_path(2))
   }
 
-  expect slot.read() fails Damaged { .. }
+  expect slot.read() fails :damaged(_)
 }
 
 test "the files of an attempt that never started aren't damage" {

@@ -5,6 +5,7 @@ import ./inspect { Row }
 import ./problem { Problem }
 import ./settle { Check }
 import ./store { Slot }
+import ./sweep
 
 // What came of checking one request.
 table Report | word: Str    | is_settled: Bool {
@@ -35,23 +36,23 @@ pub fn one(take slot: Slot, line: Text?, timeout: Duration) {
   io.write_stdout("{verdict_in(settled).word}\n")
 }
 
-// Goes through the requests of `list --unknown`. Returns false if some couldn't be read or changed.
-pub fn all(root: Path, timeout: Duration) -> Bool {
+// Goes through the requests of `list --unknown`.
+pub fn all(root: Path, timeout: Duration) {
   // Nor does this, and it only runs saved checks.
   claim never uses programs except [settle.ask]
   claim before settle.by_check(_, _, check, limit) { check is :saved and limit == timeout }
 
-  (rows, was_listed_whole) = inspect.rows(root, only_unknown: true)
+  (rows, listing) = inspect.rows(root, only_unknown: true)
   var is_settled = true
-  is_whole = store.visit_each(rows, row => {
+  checking = sweep.over(rows, row => {
     report = check_row(root, row, timeout) else return
     io.write_stdout("{inspect.key_text(row.key)}\t{report.word}\n")
     if not report.is_settled { is_settled = false }
   })
 
-  if not was_listed_whole or not is_whole { return false }
+  listing.fail_unless_whole()
+  checking.fail_unless_whole()
   if not is_settled { fail Problem.some_unknown }
-  true
 }
 
 // Returns none if someone else has settled the attempt that was listed.

@@ -9,21 +9,22 @@ import ./playback { Playback }
 import ./problem { Problem }
 import ./store { Slot, State, View }
 import ./survivors
+import ./sweep { Sweep }
 
 // A request as it was listed, with its latest attempt.
 pub data Row { since: Moment, line: Text, key: Text, attempt_id: Text }
 
-// Prints a line for each request. Returns false if some couldn't be read.
-pub fn list(root: Path, only_unknown: Bool) -> Bool {
-  (found, is_whole) = rows(root, only_unknown)
+// Prints a line for each request that can be read.
+pub fn list(root: Path, only_unknown: Bool) {
+  (found, listing) = rows(root, only_unknown)
   for request in found { io.write_stdout(request.line) }
-  is_whole
+  listing.fail_unless_whole()
 }
 
-// Returns the requests, oldest first, and whether all of them could be read.
-pub fn rows(root: Path, only_unknown: Bool) -> (List<Row>, Bool) {
+// Returns the requests that can be read, oldest first.
+pub fn rows(root: Path, only_unknown: Bool) -> (List<Row>, Sweep) {
   var found = List<Row>(), unlocked = List<(Text, View)>()
-  is_whole = store.each_name(root, name => {
+  listing = sweep.over(store.folder_names(root), name => {
     slot = store.open(root, name) else return
     view = slot.look_by_lock()
     if view.unknown_attempt() is some(attempt) {
@@ -43,7 +44,7 @@ pub fn rows(root: Path, only_unknown: Bool) -> (List<Row>, Bool) {
   }
 
   found.sort_by(request => (request.since, request.line[..]))
-  (found, is_whole)
+  (found, listing)
 }
 
 fn row(view: View) -> Row {

@@ -249,16 +249,14 @@ fn dispatch() -> u8 {
   root = records_folder(once.dir)
   match once.action {
     :run(key, rest, options) => return run_request(root, key, command_words(rest), options)
-    :list(options) => if not inspect.list(root, options.unknown) { return Status.broken.code }
+    :list(options) => inspect.list(root, options.unknown)
     :show(key, options) => {
       slot = open_key(root, key)
       if options.output { inspect.show_output(slot) } else { inspect.show(slot) }
     }
     :check(key, line, options) => match (key, options.all) {
       (some(named), false) => checks.one(open_key(root, named), line, options.timeout else forever)
-      (none, true) => if not checks.all(root, options.timeout else forever) {
-        return Status.broken.code
-      }
+      (none, true) => checks.all(root, options.timeout else forever)
       else => fail cli.invalid("once", "check needs either a key or --all")
     }
     :settle(key, options) => settle_request(open_key(root, key), options)
@@ -267,13 +265,11 @@ fn dispatch() -> u8 {
         fail cli.invalid("once", "--damaged can't go with a key, --older-than or --forget")
       }
 
-      if not retire.set_aside_damaged(root) { return Status.broken.code }
+      retire.set_aside_damaged(root)
     }
     :retire(key, options) => match (key, options.older_than) {
       (some(named), none) => retire.by_key(root, named, options.forget)
-      (none, some(age)) => if not retire.by_age(root, age, options.forget) {
-        return Status.broken.code
-      }
+      (none, some(age)) => retire.by_age(root, age, options.forget)
       else =>
         fail cli.invalid("once", "retire needs either a key or --older-than, or else --damaged")
     }
@@ -290,6 +286,7 @@ fn main() -> u8 {
     match e {
       cli.Error(usage) => cli.report(usage)
       settings.Invalid(setting) => problem.report(Status.misused.code, "{setting}")
+      Problem(reason) if reason is :some_failed => reason.status.code
       Problem(reason) => problem.report(reason.status.code, "{reason}")
       io.Error(failure) => if failure.reason is :closed {
         Status.reader_gone.code  // As after `| head`.

@@ -36,6 +36,8 @@ pub table Problem              | status: Status | message: Str {
   some_unknown                 | :unknown       | "some outcomes are still unknown"
   // A file isn't as this program left it. Nothing is run or replayed on its word.
   damaged(path: Text)          | :broken        | "%s is damaged"
+  // A sweep has reported each of them already, so there's no more to say.
+  some_failed                  | :broken        | ""
 }
 
 pub Problem is Shown {

@@ -6,6 +6,7 @@ import ./history { History }
 import ./inspect
 import ./problem { Problem }
 import ./store { Slot }
+import ./sweep
 
 // Whether the request has had a known outcome for at least `age`. Retiring it doesn't reset that.
 pub fn is_due(known: History, now: Moment, age: Duration) -> Bool {
@@ -43,10 +44,14 @@ fn retire_key(root: Path, key: Str, forgets: Bool) -> Text? {
   }
 }
 
-// Retires each key that's due and isn't in use. Returns false if some couldn't be read or changed.
-pub fn by_age(root: Path, age: Duration, forgets: Bool) -> Bool {
+// Retires each key that's due and isn't in use.
+pub fn by_age(root: Path, age: Duration, forgets: Bool) {
   now = Clock.now()
-  store.each_name(root, name => print_line(retire_if_due(root, name, now, age, forgets)))
+  retiring = sweep.over(store.folder_names(root), name => {
+    print_line(retire_if_due(root, name, now, age, forgets))
+  })
+
+  retiring.fail_unless_whole()
 }
 
 fn retire_if_due(root: Path, name: Str, now: Moment, age: Duration, forgets: Bool) -> Text? {
@@ -86,10 +91,13 @@ fn retire(root: Path, slot: Slot, known: History, forgets: Bool) -> Text? {
   if forgets or not was_retired { inspect.key_text(request.key) } else { none }
 }
 
-// Sets aside each damaged key that isn't in use, and prints its folder's name. Returns false if
-// some couldn't be read or changed.
-pub fn set_aside_damaged(root: Path) -> Bool {
-  store.each_name(root, name => if set_aside_if_damaged(root, name) { print_line(name) })
+// Sets aside each damaged key that isn't in use, and prints its folder's name.
+pub fn set_aside_damaged(root: Path) {
+  setting_aside = sweep.over(store.folder_names(root), name => {
+    if set_aside_if_damaged(root, name) { print_line(name) }
+  })
+
+  setting_aside.fail_unless_whole()
 }
 
 fn set_aside_if_damaged(root: Path, name: Str) -> Bool {

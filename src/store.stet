@@ -99,31 +99,14 @@ fn slot_if_in_place(root: Path, name: Str, folder: io.Folder, take lock: io.Lock
   if named.is_same_file(locked) { Slot { name, path, lock } } else { none }
 }
 
-// Visits the name of each key's folder, as `visit_each` does.
-pub fn each_name(root: Path, visit: fn(Str) fails io.Error | Problem) -> Bool {
-  names = io.list_names(root) catch io.Error { reason: :missing, .. } { return true }
+// Returns the name of each key's folder.
+pub fn folder_names(root: Path) -> List<Text> {
+  names = io.list_names(root) catch io.Error { reason: :missing, .. } { return [] }
 
   // A process that was killed while forgetting a key may not have synced its absence.
   io.sync(root)
 
-  visit_each(names.filter(name => codec.from_hex(name)?.size == 32), name => visit(name))
-}
-
-// Visits each of some keys. One that fails is reported, and doesn't hide the others. One that's set
-// aside is passed over. Returns whether the rest all succeeded. It stops if the reader of the
-// output has gone.
-pub fn visit_each<T>(keys: [T], visit: fn(T) fails io.Error | Problem) -> Bool {
-  var is_whole = true
-  for key in keys {
-    visit(key) catch e {
-      if e is Problem(:set_aside(_)) { continue }
-      if e is io.Error(failure) and failure.reason is :closed { fail failure }
-      Log.line("once: {e}")
-      is_whole = false
-    }
-  }
-
-  is_whole
+  names.filter(name => codec.from_hex(name)?.size == 32)
 }
 
 pub fn Slot.entry_path(self, number: Int) -> Path { "{@path}/{number}.json" }

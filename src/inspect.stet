@@ -23,25 +23,12 @@ pub fn list(root: Path, only_unknown: Bool) {
 
 // Returns the requests that can be read, oldest first.
 pub fn rows(root: Path, only_unknown: Bool) -> (List<Row>, Sweep) {
-  var found = List<Row>(), unlocked = List<(Text, View)>()
-  listing = sweep.over(store.folder_names(root), name => {
-    slot = store.open(root, name) else return
-    view = slot.look_by_lock()
-    if view.unknown_attempt() is some(attempt) {
-      unlocked.push((attempt.id, view))
-    } else if view.state is :stranded or view.state is not :unused and not only_unknown {
+  var found = List<Row>()
+  listing = store.look_at_each(root, view => {
+    if view.state is :stranded | :unknown or view.state is not :unused and not only_unknown {
       found.push(row(view))
     }
   })
-
-  // One census does for all of them.
-  if not unlocked.is_empty() {
-    census = survivors.census()
-    for (attempt_id, view) in unlocked {
-      state: State = if census.survivor_of(attempt_id) is none { :unknown } else { :stranded }
-      found.push(row(View { ..view, state }))
-    }
-  }
 
   found.sort_by(request => (request.since, request.line[..]))
   (found, listing)

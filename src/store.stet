@@ -23,6 +23,7 @@ import ./chain { Link }
 import ./history { Attempt, Doubt, Entry, Event, History }
 import ./problem { Problem }
 import ./survivors
+import ./sweep { Sweep }
 
 // Long enough for a listing or a short replay to let go of a folder.
 pub const glance = 1s

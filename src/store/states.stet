@@ -38,35 +38,73 @@ pub fn Slot.look(self) -> View {
       and last Slot.is_held(_, attempt.id) returned true
   }
 
-  view = @look_by_lock()
-  if view.unknown_attempt() is some(attempt) and survivors.find(attempt.id) is not none {
-    return View { ..view, state: :stranded }
+  match take @look_at_locks() {
+    :decided(view) => view
+    :unlocked(attempt) => attempt.view(survivors.find(attempt.id))
+  }
+}
+
+// Passes on a view of each key, as `look` would give it, but with one census for all of them.
+pub fn look_at_each(root: Path, see: fn(View)) -> Sweep {
+  var unlocked = List<Unlocked>()
+  looking = sweep.over(folder_names(root), name => {
+    slot = open(root, name) else return
+    match take slot.look_at_locks() {
+      :decided(view) => see(view)
+      :unlocked(attempt) => unlocked.push(attempt)
+    }
+  })
+
+  if not unlocked.is_empty() {
+    census = survivors.census()
+    for attempt in take unlocked { see(attempt.view(census.survivor_of(attempt.id))) }
   }
 
-  view
+  looking
 }
 
-pub fn View.unknown_attempt(self) -> Attempt? {
-  if @state is :unknown and @history.latest() is some(:started(attempt)) { attempt } else { none }
+// An attempt with no outcome, whose locks are free. It has no state until /proc has been searched,
+// since a process may have lost the lock.
+data Unlocked { id: Text, history: History }
+
+fn Unlocked.view(take self, survivor: Int?) -> View {
+  View { state: if survivor is none { :unknown } else { :stranded }, history: @history }
 }
 
-// Like `look`, but an attempt that it calls unknown may still have processes without the lock.
-pub fn Slot.look_by_lock(self) -> View {
-  claim if succeeds { result.is_consistent() }
+// As much as a key's history and locks can show.
+type Sighting = decided(View) | unlocked(Unlocked)
+
+fn Slot.look_at_locks(self) -> Sighting {
   claim if succeeds {
-    last Slot.read returned saved and identical(saved, result.history)
+    match result {
+      :decided(view) => view.is_consistent() and view.state is not :unknown
+      :unlocked(found) =>
+        found.history.latest() is some(:started(attempt)) and attempt.id == found.id
+    }
+  }
+
+  claim if succeeds {
+    last Slot.read returned saved and match result {
+      :decided(view) => identical(saved, view.history)
+      :unlocked(found) => identical(saved, found.history)
+    }
   }
 
   loop {
     known = @read()
     state: State = match known.latest() {
       none => :unused
-      some(:started(attempt)) => if @is_held(attempt.id) {
-        :running
-      } else if @is_locked(attempt.id) {
+      some(:started(attempt)) if @is_held(attempt.id) => :running
+      some(:started(attempt)) => {
+        is_locked = @is_locked(attempt.id)
+
+        // The runner may have finished between the read and the test of its locks.
+        if @has_moved_on(known) { continue }
+        if not is_locked {
+          return :unlocked(Unlocked { id: attempt.id, history: known })
+        }
+
         :stranded
-      } else {
-        :unknown
       }
       some(:completed(_)) => :completed
       some(:happened(_, _)) => :happened
@@ -74,8 +112,6 @@ pub fn Slot.look_by_lock(self) -> View {
       some(:retired) => :retired
     }
 
-    // The runner may have finished between the read and the test of its locks.
-    if state is :stranded | :unknown and @has_moved_on(known) { continue }
-    return View { state, history: known }
+    return :decided(View { state, history: known })
   }
 }

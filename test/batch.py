@@ -3,10 +3,9 @@
 import os
 import signal
 import time
-from concurrent.futures import ThreadPoolExecutor
 from pathlib import Path
 
-from calls import once, run_tests, states, wait_until
+from calls import expect_answers, in_parallel, once, run_tests, states, wait_until
 
 Path("orders").touch()
 Path("check.sh").write_text(
@@ -26,7 +25,7 @@ Path("slow.sh").write_text(
 def test_doubtful_orders_are_settled_by_their_saved_checks():
     doubts, limit, check = ["--unknown-on", "7,22-28"], ["--timeout", "1s"], ["--check", "sh check.sh"]
     run, a, b = ["run", "-n"], ["a", "sh", "lost-reply.sh"], ["b", "sh", "slow.sh"]
-    for words, code, output, error in [
+    expect_answers([
         ([*run, *doubts, *check, *a], 122, b"sending\n", b"exited with 28"),
         ([*run, *limit, *check, *b], 122, b"waiting\nstopping\n", b"timed out"),
         ([*run, "--unknown-on", "1-255", "c", "sh", "-c", "exit 7"], 122, b"", b"exited with 7"),
@@ -35,9 +34,7 @@ def test_doubtful_orders_are_settled_by_their_saved_checks():
         ([*run, *doubts, *b], 3, b"declined\n", b""),
         ([*run, "--unknown-on", "3", *limit, *b], 3, b"declined\n", b""),
         ([*run, "--unknown-on", "0,7", "d", "echo", "sent"], 2, b"", b"--unknown-on"),
-    ]:
-        result = once("--dir", "shop", *words)
-        assert result[:2] == (code, output) and error in result[2], (words, result)
+    ], folder="shop")
     assert Path("orders").read_text() == "a\n"
 
 
@@ -94,7 +91,7 @@ def test_a_refused_connection_is_tried_again_without_a_check():
     run, on, doubts = ["run", "-n"], "--no-effect-on", ["--unknown-on", "1-255"]
     a, b = ["a", "sh", "refused.sh"], ["b", "sh", "refused.sh"]
     first, second = b"try 1: no connection\n", b"try 2: no connection\n"
-    for words, code, output, error in [
+    expect_answers([
         ([*run, on, "6,7", *a], 7, first, b"effect"),
         ([*run, *doubts, on, "5-7", on, "35", "--check", "echo happened", *a], 7, second, b"effect"),
         (["list", "--unknown"], 0, b"", b""),
@@ -103,9 +100,7 @@ def test_a_refused_connection_is_tried_again_without_a_check():
         ([*run, on, "7", *b], 7, first, b""),
         ([*run, *doubts, on, "6,7", "c", "sh", "-c", "echo sending; exit 28"], 122, b"sending\n", b"28"),
         ([*run, on, "0,7", "d", "echo", "sent"], 2, b"", b"--no-effect-on"),
-    ]:
-        result = once("--dir", "refusing", *words)
-        assert result[:2] == (code, output) and error in result[2], (words, result)
+    ], folder="refusing")
 
 
 def test_a_shop_that_was_down_gets_each_of_60_orders_once():
@@ -113,8 +108,8 @@ def test_a_shop_that_was_down_gets_each_of_60_orders_once():
     run = ["--dir", "down", "run", "--unknown-on", "1-255", "--no-effect-on", "6,7"]
 
     def send_each_twice():
-        with ThreadPoolExecutor(8) as pool:
-            return list(pool.map(lambda n: once(*run, str(n // 2), "sh", "-c", line)[0], range(120)))
+        calls = [(once, *run, str(n // 2), "sh", "-c", line) for n in range(120)]
+        return [code for code, _, _ in in_parallel(calls, at_once=8)]
 
     assert send_each_twice() == [7] * 120
     Path("open").touch()

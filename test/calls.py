@@ -1,16 +1,19 @@
 """What the Python scripts share: calling the built program, $PROGRAM."""
+import hashlib
 import os
 import subprocess
 import time
+import traceback
+from concurrent.futures import ThreadPoolExecutor
+from pathlib import Path
 
 os.environ["ONCE_DIR"] = os.path.abspath("keys")
 PIPE = subprocess.PIPE
+PROGRAM = os.environ["PROGRAM"]
 
 
 def start(*words):
-    return subprocess.Popen(
-        [os.environ["PROGRAM"], *words], stdin=subprocess.DEVNULL, stdout=PIPE, stderr=PIPE
-    )
+    return subprocess.Popen([PROGRAM, *words], stdin=subprocess.DEVNULL, stdout=PIPE, stderr=PIPE)
 
 
 def finish(process):
@@ -22,11 +25,33 @@ def once(*words):
     return finish(start(*words))
 
 
+def expect_answers(calls, folder="keys"):
+    """Makes each call in turn. Each has its words, exit status, output and a part of its errors."""
+    for words, code, output, error in calls:
+        result = once("--dir", folder, *words)
+        assert result[:2] == (code, output) and error in result[2], (words, result)
+
+
+def in_parallel(cases, at_once=None):
+    """Each case is a function and its arguments. Returns their results, or shows every failure."""
+    with ThreadPoolExecutor(at_once or len(cases)) as pool:
+        runs = [pool.submit(*case) for case in cases]
+    failures = [run.exception() for run in runs if run.exception()]
+    for failure in failures:
+        traceback.print_exception(type(failure), failure, failure.__traceback__)
+    assert not failures, failures
+    return [run.result() for run in runs]
+
+
 def wait_until(condition, seconds=60, what=""):
     deadline = time.monotonic() + seconds
     while not condition():
         assert time.monotonic() < deadline, f"timed out: {what}"
         time.sleep(0.02)
+
+
+def folder_of(key, root="keys"):
+    return Path(root, hashlib.sha256(key.encode()).hexdigest())
 
 
 def states(*options):

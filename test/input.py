@@ -6,7 +6,7 @@ import socket
 import subprocess
 from pathlib import Path
 
-from calls import once, run_tests
+from calls import PROGRAM, once, run_tests
 
 
 def shell(line, **options):
@@ -28,7 +28,7 @@ def test_an_unreadable_dev_null_and_a_closed_input_are_the_same_request_as_none(
 
 
 def answer_to(key, descriptor):
-    words = [os.environ["PROGRAM"], "run", key, "sh", "-c", "echo $ONCE_KEY; cat"]
+    words = [PROGRAM, "run", key, "sh", "-c", "echo $ONCE_KEY; cat"]
     try:
         call = subprocess.run(words, stdin=descriptor, capture_output=True, timeout=20)
     except subprocess.TimeoutExpired:

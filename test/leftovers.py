@@ -3,26 +3,23 @@
 import signal
 import sys
 import time
-from concurrent.futures import ThreadPoolExecutor
 from itertools import product
 from pathlib import Path
 
-from calls import finish, once, run_tests, start, states, wait_until
+from calls import expect_answers, finish, in_parallel, once, run_tests, start, states, wait_until
 
 RUN = ["run", "-n", "--no-effect-on", "7"]
 
 
 def test_a_helper_that_holds_the_output_sends_its_order_once():
     a = ["a", "sh", "-c", "(sleep 1; echo sent >> orders; echo late) & exit 7"]
-    for words, code, output, error in [
+    expect_answers([
         ([*RUN, *a], 122, b"late\n", b"unknown"),
         ([*RUN, *a], 122, b"", b"unknown"),
         (["run", "-n", "--check", "echo happened; grep -c sent orders", *a], 0, b"1\n", b"happened"),
         ([*RUN, "b", "sh", "-c", "(sleep 1; echo late) & wait; exit 7"], 7, b"late\n", b"effect"),
         ([*RUN, "c", "sh", "-c", "(sleep 1; echo late) & exit 3"], 3, b"late\n", b""),
-    ]:
-        result = once(*words)
-        assert result[:2] == (code, output) and error in result[2], (words, result)
+    ])
 
 
 def test_a_duplicate_that_calls_while_the_helper_runs_sends_nothing():
@@ -91,10 +88,7 @@ def expect_only_an_unsent_order_is_freed(left, mishap):
 def test_a_request_is_freed_just_if_nothing_was_left_to_send_it():
     helpers = product(["lock", "marks"], ["output", "errors", "quiet"])
     cases = product(["nothing", *map("-".join, helpers)], ["watching", "unread", "paused"])
-    with ThreadPoolExecutor(7) as pool:
-        runs = [pool.submit(expect_only_an_unsent_order_is_freed, *case) for case in cases]
-    failures = [run.exception() for run in runs if run.exception()]
-    assert not failures, failures
+    in_parallel([(expect_only_an_unsent_order_is_freed, *case) for case in cases], at_once=7)
 
 
 run_tests(globals())

@@ -1,6 +1,5 @@
 #!/usr/bin/env python3
 """Races, kills and stalled readers, with real processes of the built program, $PROGRAM."""
-import hashlib
 import os
 import random
 import resource
@@ -9,12 +8,11 @@ import socket
 import subprocess
 import sys
 import time
-from concurrent.futures import ThreadPoolExecutor
 from itertools import product
 from pathlib import Path
 from threading import Lock
 
-from calls import PIPE, finish, once, run_tests, start, states, wait_until
+from calls import PIPE, PROGRAM, finish, folder_of, in_parallel, once, run_tests, start, states, wait_until
 
 
 def wait_for(name):
@@ -92,7 +90,7 @@ def test_lost_output_gives_141_if_its_reader_has_gone_and_otherwise_125():
                 ]
             for words in calls:
                 streams = {"stdin": subprocess.DEVNULL, "stdout": PIPE, "stderr": PIPE, stream: sink}
-                call = subprocess.run([os.environ["PROGRAM"], *folder, *words], timeout=60, **streams)
+                call = subprocess.run([PROGRAM, *folder, *words], timeout=60, **streams)
                 if call.returncode != expected:
                     wrong.append((name, stream, words[:2], call.returncode))
         os.close(sink)
@@ -114,7 +112,7 @@ def expect_damage_while_printing_is_noticed(key, damage):
     readers = [start(*words), start("show", "--output", key)]
     for reader in readers:
         assert reader.stdout.read(1) == b"\0"  # It has verified the recording, and now stalls.
-    [recording] = Path("keys", hashlib.sha256(key.encode()).hexdigest()).glob("*.output")
+    [recording] = folder_of(key).glob("*.output")
     with open(recording, "r+b") as file:
         file.seek(-1, os.SEEK_END)
         damage(file)
@@ -192,7 +190,7 @@ def test_no_check_runs_while_a_helper_without_the_lock_may_still_act():
     if resource.getrlimit(resource.RLIMIT_FSIZE)[0] == resource.RLIM_INFINITY:
         expect_helper_is_waited_for("cleared", True, captured + ", env={}, start_new_session=True")
     expect_helper_is_waited_for("limited", True, captured, setup="ulimit -f 9999")
-    inner = [os.environ["PROGRAM"], "run", "-n", "inner"]
+    inner = [PROGRAM, "run", "-n", "inner"]
     expect_helper_is_waited_for("nested", True, captured, wrapper=inner)
 
 
@@ -241,7 +239,7 @@ with open("orders", "a") as orders: orders.write("moving\\n")
 
 def time_out(key, line):
     """Has `timeout` kill a runner whose command has exited, but left its output open."""
-    words = ["timeout", "1", os.environ["PROGRAM"], "run", "-n", key, "sh", "-c", line]
+    words = ["timeout", "1", PROGRAM, "run", "-n", key, "sh", "-c", line]
     assert subprocess.run(words, capture_output=True).returncode == 124
 
 
@@ -323,7 +321,7 @@ def expect_wait_is_bounded(key):
         assert not Path(f"{key}-asked").exists(), key
 
         # It's in use even if its history can't be read.
-        entry = Path("keys", hashlib.sha256(key.encode()).hexdigest(), "1.json")
+        entry = folder_of(key) / "1.json"
         saved = entry.read_bytes()
         with ONE_DAMAGED_KEY:
             entry.write_text("junk")
@@ -352,11 +350,8 @@ def expect_paused_runner_is_followed(key):
 def test_a_duplicate_only_waits_without_limit_for_an_attempt_that_its_runner_holds():
     keys = ["dies-lock-marks", "dies-lock", "dies-marks"]
     keys += ["gives-up-lock-marks", "gives-up-lock", "gives-up-marks"]
-    with ThreadPoolExecutor(len(keys) + 1) as pool:
-        cases = [pool.submit(expect_wait_is_bounded, key) for key in keys]
-        cases.append(pool.submit(expect_paused_runner_is_followed, "paused"))
-    for case in cases:
-        case.result()
+    cases = [(expect_wait_is_bounded, key) for key in keys]
+    in_parallel([*cases, (expect_paused_runner_is_followed, "paused")])
 
 
 def test_killing_runners_at_random_never_repeats_an_effect():
@@ -399,7 +394,7 @@ def test_no_variables_let_a_change_of_folder_run_a_request_again():
     for number, values in enumerate(product([None, "", "keys", "~/keys", "/"], repeat=3)):
         top = Path(f"places-{number}").absolute()
         given = {n: str(top / n) if v == "/" else v for n, v in zip(names, values) if v is not None}
-        words = [os.environ["PROGRAM"], "run", "-n", "k", "sh", "-c", "echo sent >> ../orders"]
+        words = [PROGRAM, "run", "-n", "k", "sh", "-c", "echo sent >> ../orders"]
         calls = []
         for folder in (top / "a", top / "b"):
             folder.mkdir(parents=True)

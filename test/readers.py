@@ -1,21 +1,17 @@
 #!/usr/bin/env python3
 """Operators whose readers are behind, with the built program, $PROGRAM."""
 import fcntl
-import hashlib
 import os
 import subprocess
 import time
-from concurrent.futures import ThreadPoolExecutor
 from pathlib import Path
 
-from calls import PIPE, finish, once, run_tests, start, wait_until
-
-PROGRAM = os.environ["PROGRAM"]
+from calls import PIPE, PROGRAM, finish, folder_of, in_parallel, once, run_tests, start, wait_until
 
 
 def complete(folder, keys):
-    with ThreadPoolExecutor(4) as pool:
-        assert set(pool.map(lambda key: once(*folder, "run", key, "true")[0], keys)) == {0}
+    results = in_parallel([(once, *folder, "run", key, "true") for key in keys], at_once=4)
+    assert {code for code, _, _ in results} == {0}
 
 
 def test_a_loop_that_reads_retired_keys_can_list():
@@ -89,7 +85,7 @@ def expect_nothing_is_locked_while_stalled(number, line):
     once(*folder, "run", "--check", "echo happened", "--unknown-on", "1", "lost", "false")
     if "damaged" in line:
         once(*folder, "run", "damaged", "true")
-        Path(root, hashlib.sha256(b"damaged").hexdigest(), "1.json").write_text("junk")
+        (folder_of("damaged", root) / "1.json").write_text("junk")
 
     reader, writer = full_pipe()
     words = [PROGRAM, *folder, *line.split("#")[0].split()]
@@ -126,10 +122,7 @@ def test_no_operators_command_keeps_a_lock_while_it_waits_for_its_reader():
         "retire --older-than 1h # damaged",
         "retire --damaged",
     ]
-    with ThreadPoolExecutor(len(lines)) as pool:
-        runs = [pool.submit(expect_nothing_is_locked_while_stalled, *case) for case in enumerate(lines)]
-    failures = [run.exception() for run in runs if run.exception()]
-    assert not failures, failures
+    in_parallel([(expect_nothing_is_locked_while_stalled, *case) for case in enumerate(lines)])
 
 
 run_tests(globals())

@@ -2,10 +2,9 @@
 """Time limits, with real processes of the built program, $PROGRAM."""
 import sys
 import time
-from concurrent.futures import ThreadPoolExecutor
 from pathlib import Path
 
-from calls import finish, once, run_tests, start, states, wait_until
+from calls import finish, in_parallel, once, run_tests, start, states, wait_until
 
 # Prints its name for each SIGTERM, and carries on.
 STUBBORN = """
@@ -57,12 +56,11 @@ def test_a_time_limit_stops_all_of_an_attempts_processes():
         ("leaves-one", "sleep 60 &", [], 2),
         ("leaves-quiet-one", f"{quiet} sleep 60 &", [], 7),
     ]
-    with ThreadPoolExecutor(len(cases) + 3) as pool:
-        runs = [pool.submit(expect_timeout, *case) for case in cases]
-        runs.append(pool.submit(expect_timeout_with_output_held_open, "held"))
-        runs += [pool.submit(expect_timeout_with_stalled_reader, f"unread-{n}", n) for n in (1, 2)]
-    for run in runs:
-        run.result()
+    in_parallel([
+        *[(expect_timeout, *case) for case in cases],
+        (expect_timeout_with_output_held_open, "held"),
+        *[(expect_timeout_with_stalled_reader, f"unread-{stream}", stream) for stream in (1, 2)],
+    ])
 
 
 def test_a_check_that_runs_out_of_time_is_stopped_and_gives_no_verdict():

@@ -1,12 +1,12 @@
 #!/usr/bin/env python3
 """What a command leaves running after a --no-effect-on status, with the built program, $PROGRAM."""
 import signal
-import sys
 import time
 from itertools import product
 from pathlib import Path
 
 from calls import expect_answers, finish, in_parallel, once, run_tests, start, states, wait_until
+from helpers import python_command
 
 RUN = ["run", "-n", "--no-effect-on", "7"]
 
@@ -43,31 +43,20 @@ def test_one_helper_can_wait_for_another_to_go():
 
 # Prints, and exits with 7 when it's told to. Unless its key says that it leaves nothing, a helper
 # sends the order 0.3 s after that, and until then keeps whatever the key names.
-COMMAND = """
-import os, resource, sys, time
-key = os.environ["ONCE_KEY"]
+SENDS_LATE = python_command("""
 sys.stdout.buffer.write(bytes(5000000))
 sys.stdout.flush()
 open(f"{key}-began", "w")
 while not os.path.exists(f"{key}-go"): time.sleep(0.02)
-exited, alive = os.pipe()
-if "nothing" not in key and os.fork() == 0:
-    for name, descriptor in (("output", 1), ("errors", 2), ("lock", 100)):
-        if name not in key: os.close(descriptor)
-    if "marks" not in key:
-        resource.setrlimit(resource.RLIMIT_FSIZE, (9999, 9999))
-        del os.environ["ONCE_ATTEMPTS"]
-    os.close(alive)
-    os.read(exited, 1)
-    os.execvp("sh", ["sh", "-c", f"sleep 0.3; touch {key}-sent"])
+if "nothing" not in key: helpers.leave(f"sleep 0.3; touch {key}-sent", keeps=key, after_exit=True)
 os._exit(7)
-"""
+""")
 
 
 def expect_only_an_unsent_order_is_freed(left, mishap):
     key = f"{left}-{mishap}"
     sends = left != "nothing"
-    runner = start(*RUN, key, sys.executable, "-c", COMMAND)
+    runner = start(*RUN, key, *SENDS_LATE)
     if mishap != "unread":
         assert runner.stdout.read(5000000) == bytes(5000000), key
     wait_until(Path(f"{key}-began").exists)

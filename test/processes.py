@@ -13,6 +13,7 @@ from pathlib import Path
 from threading import Lock
 
 from calls import PIPE, PROGRAM, finish, folder_of, in_parallel, once, run_tests, start, states, wait_until
+from helpers import python_command
 
 
 def wait_for(name):
@@ -269,27 +270,19 @@ def test_a_retry_that_outlasts_a_stranded_attempt_prints_only_what_its_check_fou
 
 
 # Prints a line, and leaves a helper. That keeps the lock, the marks or both, as its key says.
-LEAVES_HELPER = """
-import os, resource, time
-key = os.environ["ONCE_KEY"]
+LEAVES_HELPER = python_command("""
 print("sent", flush=True)
-if os.fork() == 0:
-    if "lock" not in key: os.close(100)
-    if "marks" not in key:
-        resource.setrlimit(resource.RLIMIT_FSIZE, (9999, 9999))
-        del os.environ["ONCE_ATTEMPTS"]
-    if "gives-up" in key: os.closerange(1, 3)
-    os.execvp("sh", ["sh", "-c", f"echo $$ > {key}-new; mv {key}-new {key}-helper; exec sleep 60"])
+helpers.leave_sleeper(key, keeps=key if "gives-up" in key else f"{key} output errors")
 with open(f"{key}-pids", "w") as file: file.write(f"{os.getpid()} {os.getppid()}")
 if "gives-up" in key: time.sleep(60)
-"""
+""")
 
 # The cases share a folder, and one mustn't end its helper while another has just read its junk.
 ONE_DAMAGED_KEY = Lock()
 
 
 def expect_wait_is_bounded(key):
-    words = ["run", "--check", f"touch {key}-asked", key, sys.executable, "-c", LEAVES_HELPER]
+    words = ["run", "--check", f"touch {key}-asked", key, *LEAVES_HELPER]
     runner = start(*words)
     wait_until(Path(f"{key}-helper").exists)
     helper = int(Path(f"{key}-helper").read_text())
@@ -417,13 +410,17 @@ def test_a_server_that_the_command_leaves_behind_runs_on():
     wait_until(Path("stopped").exists)
 
 
+# Exits with 7 once its helper is asleep. That keeps the lock, the marks or both, as its key says.
+LEAVES_SLEEPER = python_command("""
+helpers.leave_sleeper(key, keeps=key)
+while not os.path.exists(f"{key}-helper"): time.sleep(0.02)
+sys.exit(7)
+""")
+
+
 def test_no_status_frees_a_request_while_one_of_its_processes_is_left():
     for key in ("left-lock-marks", "left-lock", "left-marks"):
-        shed = "" if "lock" in key else "exec 100>&-;"
-        shed += "" if "marks" in key else "ulimit -f 9999; unset ONCE_ATTEMPTS;"
-        helper = f"echo $$ > {key}-new; mv {key}-new {key}-helper; exec sleep 60"
-        line = f"({shed} exec sh -c '{helper}') > /dev/null 2>&1 & {wait_for(key + '-helper')}; exit 7"
-        words = ["run", "--no-effect-on", "7", key, "bash", "-c", line]
+        words = ["run", "--no-effect-on", "7", key, *LEAVES_SLEEPER]
         code, _, errors = once(*words)
         pid = int(Path(f"{key}-helper").read_text())
         try:

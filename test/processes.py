@@ -166,6 +166,8 @@ def expect_helper_is_waited_for(key, kills_runner, options="", setup=":", wrappe
     words = ["run", "--check", CHECK, key, sys.executable, "-c", command]
     runner = start(*words)
     wait_until(Path(f"{key}-began").exists)
+    if kills_runner:
+        runner.send_signal(signal.SIGSTOP)  # Or it may see its watcher die, and exit before it's killed.
     os.kill(int(Path(f"{key}-watcher").read_text()), signal.SIGKILL)
     if kills_runner:
         runner.kill()

@@ -50,6 +50,11 @@ def wait_until(condition, seconds=60, what=""):
         time.sleep(0.02)
 
 
+def wait_for(name):
+    """Returns shell code that waits up to a minute for a file."""
+    return f"for _ in $(seq 1200); do [ -e {name} ] && break; sleep 0.05; done"
+
+
 def folder_of(key, root="keys"):
     return Path(root, hashlib.sha256(key.encode()).hexdigest())
 

@@ -1,11 +1,14 @@
 #!/usr/bin/env python3
-"""What a command leaves running after a --no-effect-on status, with the built program, $PROGRAM."""
+"""What a command leaves running when it exits, with the built program, $PROGRAM."""
+import os
 import signal
 import time
 from itertools import product
 from pathlib import Path
 
-from calls import expect_answers, finish, in_parallel, once, run_tests, start, states, wait_until
+from calls import (
+    expect_answers, finish, in_parallel, once, run_tests, start, states, wait_for, wait_until,
+)
 from helpers import python_command
 
 RUN = ["run", "-n", "--no-effect-on", "7"]
@@ -78,6 +81,44 @@ def test_a_request_is_freed_just_if_nothing_was_left_to_send_it():
     helpers = product(["lock", "marks"], ["output", "errors", "quiet"])
     cases = product(["nothing", *map("-".join, helpers)], ["watching", "unread", "paused"])
     in_parallel([(expect_only_an_unsent_order_is_freed, *case) for case in cases], at_once=7)
+
+
+def test_a_server_that_the_command_leaves_behind_runs_on():
+    line = f"({wait_for('stop')}; touch stopped) > /dev/null 2>&1 & echo up"
+    for _ in range(2):
+        assert once("run", "server", "sh", "-c", line) == (0, b"up\n", b"")
+    Path("stop").touch()
+    wait_until(Path("stopped").exists)
+
+
+# Exits with 7 once its helper is asleep. That keeps the lock, the marks or both, as its key says.
+LEAVES_SLEEPER = python_command("""
+helpers.leave_sleeper(key, keeps=key)
+while not os.path.exists(f"{key}-helper"): time.sleep(0.02)
+sys.exit(7)
+""")
+
+
+def test_no_status_frees_a_request_while_one_of_its_processes_is_left():
+    for key in ("left-lock-marks", "left-lock", "left-marks"):
+        words = ["run", "--no-effect-on", "7", key, *LEAVES_SLEEPER]
+        code, _, errors = once(*words)
+        pid = int(Path(f"{key}-helper").read_text())
+        try:
+            assert code == 122 and b"exited with 7, but it left" in errors, (key, errors)
+            assert (b" %d " % pid in errors) == ("marks" in key), (key, errors)
+            assert states()[key] == ("stranded", "1"), key
+        finally:
+            os.kill(pid, signal.SIGKILL)
+        wait_until(lambda: states()[key] == ("unknown", "1"))
+        assert once(*words)[0] == 122 and states()[key] == ("unknown", "1"), key
+
+
+def test_a_helper_that_ends_with_its_output_leaves_no_doubt():
+    line = "exec > >(tee /dev/null); echo refused; exit 7"
+    for _ in range(40):
+        assert once("run", "--no-effect-on", "7", "teed", "bash", "-c", line)[:2] == (7, b"refused\n")
+    assert states()["teed"] == ("no-effect", "40")
 
 
 run_tests(globals())

@@ -1,10 +1,9 @@
 #!/usr/bin/env python3
-"""Races, kills and stalled readers, with real processes of the built program, $PROGRAM."""
+"""Races and kills, with real processes, with the built program, $PROGRAM."""
 import os
 import random
 import resource
 import signal
-import socket
 import subprocess
 import sys
 import time
@@ -12,13 +11,10 @@ from itertools import product
 from pathlib import Path
 from threading import Lock
 
-from calls import PIPE, PROGRAM, finish, folder_of, in_parallel, once, run_tests, start, states, wait_until
+from calls import (
+    PROGRAM, finish, folder_of, in_parallel, once, run_tests, start, states, wait_for, wait_until,
+)
 from helpers import python_command
-
-
-def wait_for(name):
-    """Returns shell code that waits up to a minute for a file."""
-    return f"for _ in $(seq 1200); do [ -e {name} ] && break; sleep 0.05; done"
 
 
 def test_a_crowd_shares_one_run():
@@ -41,90 +37,6 @@ def test_a_follower_sees_output_live_and_learns_of_a_kill():
     assert finish(follower)[:2] == (122, b"")
     assert once(*words)[:2] == (122, b"")
     assert not Path("late").exists()
-
-
-def test_a_runner_whose_reader_stalls_or_leaves_holds_nobody_up():
-    for stream in (1, 2):
-        for leaves in (False, True):
-            key = f"reader-{stream}-{leaves}"
-            line = f"touch {key}; head -c 3000000 /dev/zero >&{stream}; exit 5"
-            words = ["run", key, "sh", "-c", line]
-            expected = (5, bytes(3000000), b"") if stream == 1 else (5, b"", bytes(3000000))
-            runner = start(*words)
-            if leaves:
-                (runner.stdout if stream == 1 else runner.stderr).close()
-            wait_until(Path(key).exists)
-            assert once(*words) == expected, key
-            if leaves:
-                assert runner.wait(60) == 141, key
-            else:
-                assert finish(runner) == expected, key
-
-
-def test_lost_output_gives_141_if_its_reader_has_gone_and_otherwise_125():
-    def without_reader(ends):
-        os.close(ends[0])
-        return ends[1]
-
-    sinks = [
-        ("pipe", without_reader(os.pipe()), 141),
-        ("socket", without_reader([end.detach() for end in socket.socketpair()]), 141),
-        ("full", os.open("/dev/full", os.O_WRONLY), 125),
-    ]
-    wrong = []
-    for name, sink, expected in sinks:
-        for stream in ("stdout", "stderr"):
-            folder = ["--dir", f"{name}-{stream}"]
-            once(*folder, "run", "killed", "sh", "-c", "kill -9 $$")
-            once(*folder, "run", "--unknown-on", "1", "doubtful", "false")
-            run = ["run", "both", "sh", "-c", "echo out; echo error >&2"]
-            calls = [run, run, ["show", "--output", "both"]]
-            if stream == "stdout":
-                calls += [
-                    ["list"],
-                    ["show", "both"],
-                    ["check", "killed", "echo happened; echo receipt"],
-                    ["check", "--all"],
-                    ["run", "killed", "sh", "-c", "kill -9 $$"],
-                    ["retire", "both"],
-                    ["retire", "--older-than", "0s"],
-                ]
-            for words in calls:
-                streams = {"stdin": subprocess.DEVNULL, "stdout": PIPE, "stderr": PIPE, stream: sink}
-                call = subprocess.run([PROGRAM, *folder, *words], timeout=60, **streams)
-                if call.returncode != expected:
-                    wrong.append((name, stream, words[:2], call.returncode))
-        os.close(sink)
-    assert not wrong, wrong
-
-
-def test_a_stalled_runner_gives_up_its_attempt_once_the_command_is_killed():
-    words = ["run", "stalled", "sh", "-c", "touch stalled; head -c 3000000 /dev/zero; kill -9 $$"]
-    runner = start(*words)
-    wait_until(Path("stalled").exists)
-    assert once(*words)[0] == 122
-    assert finish(runner)[:2] == (122, bytes(3000000))
-
-
-def expect_damage_while_printing_is_noticed(key, damage):
-    words = ["run", key, "head", "-c", "3000000", "/dev/zero"]
-    runner = start(*words)
-    wait_until(lambda: b"\nstate    completed\n" in once("show", key)[1])
-    readers = [start(*words), start("show", "--output", key)]
-    for reader in readers:
-        assert reader.stdout.read(1) == b"\0"  # It has verified the recording, and now stalls.
-    [recording] = folder_of(key).glob("*.output")
-    with open(recording, "r+b") as file:
-        file.seek(-1, os.SEEK_END)
-        damage(file)
-    for caller in (*readers, runner):
-        code, _, errors = finish(caller)
-        assert code == 125 and errors.endswith(b" is damaged\n"), (key, code, errors)
-
-
-def test_a_recording_that_is_damaged_while_it_is_printed_fails_the_call():
-    expect_damage_while_printing_is_noticed("cut", lambda file: file.truncate(2000000))
-    expect_damage_while_printing_is_noticed("overwritten", lambda file: file.write(b"X"))
 
 
 def test_no_check_runs_while_a_dead_runners_command_may_still_act():
@@ -402,44 +314,6 @@ def test_no_variables_let_a_change_of_folder_run_a_request_again():
             assert sorted(top.rglob("*")) == [top / "a", top / "b"], given
             for call in calls:
                 assert call.returncode == 2 and f" {source or 'HOME'}".encode() in call.stderr, given
-
-
-def test_a_server_that_the_command_leaves_behind_runs_on():
-    line = f"({wait_for('stop')}; touch stopped) > /dev/null 2>&1 & echo up"
-    for _ in range(2):
-        assert once("run", "server", "sh", "-c", line) == (0, b"up\n", b"")
-    Path("stop").touch()
-    wait_until(Path("stopped").exists)
-
-
-# Exits with 7 once its helper is asleep. That keeps the lock, the marks or both, as its key says.
-LEAVES_SLEEPER = python_command("""
-helpers.leave_sleeper(key, keeps=key)
-while not os.path.exists(f"{key}-helper"): time.sleep(0.02)
-sys.exit(7)
-""")
-
-
-def test_no_status_frees_a_request_while_one_of_its_processes_is_left():
-    for key in ("left-lock-marks", "left-lock", "left-marks"):
-        words = ["run", "--no-effect-on", "7", key, *LEAVES_SLEEPER]
-        code, _, errors = once(*words)
-        pid = int(Path(f"{key}-helper").read_text())
-        try:
-            assert code == 122 and b"exited with 7, but it left" in errors, (key, errors)
-            assert (b" %d " % pid in errors) == ("marks" in key), (key, errors)
-            assert states()[key] == ("stranded", "1"), key
-        finally:
-            os.kill(pid, signal.SIGKILL)
-        wait_until(lambda: states()[key] == ("unknown", "1"))
-        assert once(*words)[0] == 122 and states()[key] == ("unknown", "1"), key
-
-
-def test_a_helper_that_ends_with_its_output_leaves_no_doubt():
-    line = "exec > >(tee /dev/null); echo refused; exit 7"
-    for _ in range(40):
-        assert once("run", "--no-effect-on", "7", "teed", "bash", "-c", line)[:2] == (7, b"refused\n")
-    assert states()["teed"] == ("no-effect", "40")
 
 
 run_tests(globals())

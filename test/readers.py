@@ -1,12 +1,97 @@
 #!/usr/bin/env python3
-"""Operators whose readers are behind, with the built program, $PROGRAM."""
+"""Readers that are behind, or have gone, with the built program, $PROGRAM."""
 import fcntl
 import os
+import socket
 import subprocess
 import time
 from pathlib import Path
 
 from calls import PIPE, PROGRAM, finish, folder_of, in_parallel, once, run_tests, start, wait_until
+
+
+def test_a_runner_whose_reader_stalls_or_leaves_holds_nobody_up():
+    for stream in (1, 2):
+        for leaves in (False, True):
+            key = f"reader-{stream}-{leaves}"
+            line = f"touch {key}; head -c 3000000 /dev/zero >&{stream}; exit 5"
+            words = ["run", key, "sh", "-c", line]
+            expected = (5, bytes(3000000), b"") if stream == 1 else (5, b"", bytes(3000000))
+            runner = start(*words)
+            if leaves:
+                (runner.stdout if stream == 1 else runner.stderr).close()
+            wait_until(Path(key).exists)
+            assert once(*words) == expected, key
+            if leaves:
+                assert runner.wait(60) == 141, key
+            else:
+                assert finish(runner) == expected, key
+
+
+def test_lost_output_gives_141_if_its_reader_has_gone_and_otherwise_125():
+    def without_reader(ends):
+        os.close(ends[0])
+        return ends[1]
+
+    sinks = [
+        ("pipe", without_reader(os.pipe()), 141),
+        ("socket", without_reader([end.detach() for end in socket.socketpair()]), 141),
+        ("full", os.open("/dev/full", os.O_WRONLY), 125),
+    ]
+    wrong = []
+    for name, sink, expected in sinks:
+        for stream in ("stdout", "stderr"):
+            folder = ["--dir", f"{name}-{stream}"]
+            once(*folder, "run", "killed", "sh", "-c", "kill -9 $$")
+            once(*folder, "run", "--unknown-on", "1", "doubtful", "false")
+            run = ["run", "both", "sh", "-c", "echo out; echo error >&2"]
+            calls = [run, run, ["show", "--output", "both"]]
+            if stream == "stdout":
+                calls += [
+                    ["list"],
+                    ["show", "both"],
+                    ["check", "killed", "echo happened; echo receipt"],
+                    ["check", "--all"],
+                    ["run", "killed", "sh", "-c", "kill -9 $$"],
+                    ["retire", "both"],
+                    ["retire", "--older-than", "0s"],
+                ]
+            for words in calls:
+                streams = {"stdin": subprocess.DEVNULL, "stdout": PIPE, "stderr": PIPE, stream: sink}
+                call = subprocess.run([PROGRAM, *folder, *words], timeout=60, **streams)
+                if call.returncode != expected:
+                    wrong.append((name, stream, words[:2], call.returncode))
+        os.close(sink)
+    assert not wrong, wrong
+
+
+def test_a_stalled_runner_gives_up_its_attempt_once_the_command_is_killed():
+    words = ["run", "stalled", "sh", "-c", "touch stalled; head -c 3000000 /dev/zero; kill -9 $$"]
+    runner = start(*words)
+    wait_until(Path("stalled").exists)
+    assert once(*words)[0] == 122
+    assert finish(runner)[:2] == (122, bytes(3000000))
+
+
+def expect_damage_while_printing_is_noticed(key, damage):
+    words = ["run", key, "head", "-c", "3000000", "/dev/zero"]
+    runner = start(*words)
+    wait_until(lambda: b"\nstate    completed\n" in once("show", key)[1])
+    readers = [start(*words), start("show", "--output", key)]
+    for reader in readers:
+        assert reader.stdout.read(1) == b"\0"  # It has verified the recording, and now stalls.
+    [recording] = folder_of(key).glob("*.output")
+    with open(recording, "r+b") as file:
+        file.seek(-1, os.SEEK_END)
+        damage(file)
+    for caller in (*readers, runner):
+        code, _, errors = finish(caller)
+        assert code == 125 and errors.endswith(b" is damaged\n"), (key, code, errors)
+
+
+def test_a_recording_that_is_damaged_while_it_is_printed_fails_the_call():
+    expect_damage_while_printing_is_noticed("cut", lambda file: file.truncate(2000000))
+    expect_damage_while_printing_is_noticed("overwritten", lambda file: file.write(b"X"))
 
 
 def complete(folder, keys):

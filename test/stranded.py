@@ -1,13 +1,11 @@
 #!/usr/bin/env python3
-"""Races and kills, with real processes, with the built program, $PROGRAM."""
+"""Attempts whose processes outlive their runner or watcher, with the built program, $PROGRAM."""
 import os
-import random
 import resource
 import signal
 import subprocess
 import sys
 import time
-from itertools import product
 from pathlib import Path
 from threading import Lock
 
@@ -15,28 +13,6 @@ from calls import (
     PROGRAM, finish, folder_of, in_parallel, once, run_tests, start, states, wait_for, wait_until,
 )
 from helpers import python_command
-
-
-def test_a_crowd_shares_one_run():
-    line = "echo $$ >> crowd; echo $$; sleep 0.2; head -c 99999 /dev/urandom; echo e >&2; exit 9"
-    callers = [start("run", "crowd", "sh", "-c", line) for _ in range(40)]
-    results = [finish(caller) for caller in callers]
-    pid = Path("crowd").read_bytes()
-    assert pid.count(b"\n") == 1
-    assert set(results) == {(9, pid + results[0][1][-99999:], b"e\n")}
-
-
-def test_a_follower_sees_output_live_and_learns_of_a_kill():
-    words = ["run", "live", "sh", "-c", "echo first; sleep 60; echo ran > late"]
-    runner = start(*words)
-    assert runner.stdout.readline() == b"first\n"
-    follower = start(*words)
-    assert follower.stdout.readline() == b"first\n"
-    runner.kill()
-    finish(runner)
-    assert finish(follower)[:2] == (122, b"")
-    assert once(*words)[:2] == (122, b"")
-    assert not Path("late").exists()
 
 
 def test_no_check_runs_while_a_dead_runners_command_may_still_act():
@@ -259,61 +235,6 @@ def test_a_duplicate_only_waits_without_limit_for_an_attempt_that_its_runner_hol
     keys += ["gives-up-lock-marks", "gives-up-lock", "gives-up-marks"]
     cases = [(expect_wait_is_bounded, key) for key in keys]
     in_parallel([*cases, (expect_paused_runner_is_followed, "paused")])
-
-
-def test_killing_runners_at_random_never_repeats_an_effect():
-    line = "sleep 0.01; echo $ONCE_KEY >> ledger; sleep 0.01"
-    check = "if grep -qx $ONCE_KEY ledger; then echo happened; else echo no-effect; fi"
-    Path("ledger").touch()
-    keys = [f"storm-{number}" for number in range(60)]
-    for key in keys:
-        words = ["run", "--check", check, key, "sh", "-c", line]
-        callers = [start(*words) for _ in range(3)]
-        for caller in callers:
-            time.sleep(random.uniform(0, 0.02))
-            caller.kill()
-            finish(caller)
-        assert once(*words)[0] == 0
-    assert Path("ledger").read_text().split() == keys
-
-
-def test_any_unknown_request_can_be_settled_by_the_key_that_is_listed():
-    pieces = [bytes([byte]) for byte in range(1, 256)]
-    odd = [b"$'", b"'", b"\\", b"7", b"\n", b"\xff", *(c.encode() for c in "é\u202e\ufffd\U0010feff")]
-    keys = {b"".join(pieces), b"$'a'", *odd}
-    keys |= {b"".join(random.choices(odd, k=4)) for _ in range(30)}
-    folder = ["--dir", "odd-keys"]
-    for key in keys:
-        assert once(*folder, "run", "--", key, "sh", "-c", "kill -9 $$")[0] == 122, key
-    listed = []
-    for line in once(*folder, "list", "--unknown")[1].splitlines():
-        key = line.split(b"\t")[0]
-        if key.startswith(b"$'"):
-            key = subprocess.run(["bash", "-c", b"printf %s " + key], capture_output=True).stdout
-        assert once(*folder, "settle", "--", key, "no-effect")[0] == 0, line
-        listed.append(key)
-    assert sorted(listed) == sorted(keys)
-
-
-def test_no_variables_let_a_change_of_folder_run_a_request_again():
-    names = ["ONCE_DIR", "XDG_STATE_HOME", "HOME"]
-    others = {name: value for name, value in os.environ.items() if name not in names}
-    for number, values in enumerate(product([None, "", "keys", "~/keys", "/"], repeat=3)):
-        top = Path(f"places-{number}").absolute()
-        given = {n: str(top / n) if v == "/" else v for n, v in zip(names, values) if v is not None}
-        words = [PROGRAM, "run", "-n", "k", "sh", "-c", "echo sent >> ../orders"]
-        calls = []
-        for folder in (top / "a", top / "b"):
-            folder.mkdir(parents=True)
-            calls.append(subprocess.run(words, cwd=folder, env=others | given, capture_output=True))
-        source = next((name for name in names if given.get(name)), None)
-        if source and given[source].startswith("/"):
-            assert [call.returncode for call in calls] == [0, 0], given
-            assert (top / "orders").read_text() == "sent\n" and (top / source).is_dir(), given
-        else:
-            assert sorted(top.rglob("*")) == [top / "a", top / "b"], given
-            for call in calls:
-                assert call.returncode == 2 and f" {source or 'HOME'}".encode() in call.stderr, given
 
 
 run_tests(globals())

@@ -26,10 +26,14 @@ def once(*words):
 
 
 def expect_answers(calls, folder="keys"):
-    """Makes each call in turn. Each has its words, exit status, output and a part of its errors."""
-    for words, code, output, error in calls:
-        result = once("--dir", folder, *words)
-        assert result[:2] == (code, output) and error in result[2], (words, result)
+    """Makes each call in turn.
+
+    Each has its words, exit status, output and a part of its errors, and then any input for it.
+    """
+    for words, code, output, error, *given in calls:
+        stdin = {"input": given[0]} if given else {"stdin": subprocess.DEVNULL}
+        call = subprocess.run([PROGRAM, "--dir", folder, *words], capture_output=True, timeout=60, **stdin)
+        assert (call.returncode, call.stdout) == (code, output) and error in call.stderr, call
 
 
 def in_parallel(cases, at_once=None):

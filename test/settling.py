@@ -2,8 +2,26 @@
 """Settling unknown requests by hand, with the built program, $PROGRAM."""
 import random
 import subprocess
+from pathlib import Path
 
-from calls import once, run_tests
+from calls import expect_answers, once, run_tests
+
+
+def test_an_order_that_is_killed_twice_is_settled_one_attempt_at_a_time():
+    Path("send.sh").write_text('echo x >> tries\necho "try $(grep -c x tries): $(cat)"\nkill -9 $$\n')
+    Path("receipt").write_text("receipt 7, by phone\n")
+    run = ["run", "k", "sh", "send.sh"]
+    happened = ["settle", "k", "happened", "--status", "4", "--output", "receipt"]
+    expect_answers([
+        (run, 122, b"try 1: 3 pens\n", b"signal", b"3 pens\n"),
+        (["settle", "k", "no-effect"], 0, b"", b""),
+        (run, 121, b"", b"input", b"4 pens\n"),
+        (run, 122, b"try 2: 3 pens\n", b"unknown", b"3 pens\n"),
+        (happened, 121, b"", b"--attempt"),
+        ([*happened, "--attempt", "2"], 0, b"", b""),
+        (run, 4, b"receipt 7, by phone\n", b"happened", b"3 pens\n"),
+        (["show", "k", "--output"], 0, b"try 2: 3 pens\n", b""),
+    ])
 
 
 def test_any_unknown_request_can_be_settled_by_the_key_that_is_listed():

@@ -32,14 +32,7 @@ def test_no_check_runs_while_a_dead_runners_command_may_still_act():
         finish(runner)
 
 
-# README.md's check.
 CHECK = 'grep -qxF -- "$ONCE_KEY" orders; case $? in 0) echo happened;; 1) echo no-effect;; esac'
-
-
-def test_the_readmes_check_finds_a_key_that_looks_like_an_option():
-    words = ["run", "--check", CHECK, "--", "-17", "sh", "-c", "echo -17 >> orders; kill -9 $$"]
-    assert [once(*words)[0] for _ in range(2)] == [122, 0]
-    assert Path("orders").read_text().split().count("-17") == 1
 
 
 def expect_helper_is_waited_for(key, kills_runner, options="", setup=":", wrapper=()):

@@ -6,7 +6,8 @@ None.
 ## Rules that must always hold
 1. My command runs at most once for a key, however many callers send it and whatever crashes. Only
    evidence that an attempt had no effect lets it run again, so an unknown one is never repeated without it.
-2. A key that I reuse with different arguments or input is refused, and nothing runs.
+2. A key that I reuse with different arguments or input is refused, even after an attempt that had no
+   effect, and nothing runs.
 3. Every duplicate of a completed request gets exactly the original output bytes and exit status.
 4. Nobody settles, repeats or retires an attempt that's running or stranded, or retires one that's unknown.
 5. An attempt never completes if it timed out, or exited with a status in its own caller's `--unknown-on`
@@ -22,56 +23,55 @@ None.
 12. No operator's command keeps another call waiting because its own reader is behind.
 
 ## Other rules
-- Descriptor 100 is the command's share of its attempt's lock.
-- Naming a descriptor only keeps an attempt from starting. One that an earlier release started is still
-  followed, checked and settled. A check's line may name one.
-- A terminal is never read, so it counts as no input however it was opened. Telling an unreadable
-  /dev/null or a closed input takes /dev/stdin, and so /proc. Without those, they fail with 125.
+
+### Starting
+- A key can have at most 131,062 bytes, since Linux has to pass it in `ONCE_KEY`.
 - Variables whose names begin with `STET_` don't reach the command.
+- A terminal is never read, however it was opened. Telling an unreadable /dev/null or a closed input takes
+  /dev/stdin, and so /proc. Without those, they fail with 125.
 - A command also counts as unable to start, with 126, if the system has no room for another process, or
   the program's loader is damaged. A start that takes over 30 seconds, or fails in a way that the system
   doesn't explain, may have begun, and so is unknown.
-- A key stays tied to its arguments and input even after an attempt that had no effect.
-- An attempt lasts until the command has exited and its output and errors have closed. Any exit
-  status that neither `--unknown-on` nor `--no-effect-on` lists, even a failing one, completes the request.
+
+### Ending
+- An attempt lasts until the command has exited and its output and errors have closed.
+- It has timed out unless its runner saw it end before the limit. So it has if its output is still open, if a
+  `--no-effect-on` status is still waiting for a process to end, or if the runner was paused until after the limit.
 - If `--unknown-on` or `--no-effect-on` is given more than once, all of its lists count.
-- A `--no-effect-on` status is no evidence once the attempt has timed out, since it may only be how
-  the command answers SIGTERM. Nor is it if /proc can't be searched for the attempt's processes. In both
-  cases the runner exits with 122.
-- A runner that can't finish that search in a quarter of a second goes by its own children instead. One
-  that it had from the start, as from bash's `> >(...)`, then makes the status doubtful too.
-- An attempt has timed out unless its runner saw it end before the limit. So it has if the command has
-  exited but its output is still open, if a `--no-effect-on` status is still waiting for a process to
-  end, or if the runner was paused until after the limit.
-- A process is an attempt's if it has descriptor 100 or one of the two marks that README.md describes.
-  If the state depends on /proc, and that can't be read or doesn't show the caller itself, the call
-  fails with 125.
+- A `--no-effect-on` status is doubtful if /proc can't be searched for the attempt's processes. A runner that
+  can't finish that search in a quarter of a second goes by its own children instead. One that it had from the
+  start, as from bash's `> >(...)`, then makes the status doubtful too.
+- The command runs to its end even if the caller's reader goes away, or the disk fills or fails. With such a
+  disk the outcome is unknown, but a `--no-effect-on` status still counts if only output was lost, and the
+  runner then says that it was.
+
+### Processes and duplicates
+- A process is an attempt's if it has one of the two marks, or descriptor 100, which is its share of the lock.
+  If the state depends on /proc, and that can't be read or doesn't show the caller itself, the call fails with 125.
 - An attempt is also stranded during the few seconds in which its dead runner's command is being
   stopped, and while its runner is an earlier release's, which doesn't show that it holds it.
-- A duplicate that's itself one of a running or stranded attempt's processes is refused with 121,
-  since it would wait for itself.
-- A duplicate that has printed part of an attempt exits with 122 if that attempt is interrupted or had
-  no effect, even with `--check`, so that one call never prints output from two attempts. Call it again.
-  One that has printed nothing of an attempt with no effect goes on as the next call, and runs the command.
-- Several duplicates may run the check at once. The first verdict counts. A check gets no input, and
-  writes to its caller's standard error. Its only time limit is that caller's `--timeout`, at which it
-  gets SIGTERM, and SIGKILL a second later. If it has exited, but left its output open, what it left gets
-  SIGKILL at once. To find those, a check with a limit gets an id of its own in `ONCE_ATTEMPTS`.
+- A duplicate that itself has a mark of a running or stranded attempt is refused with 121, since it would wait
+  for itself.
+- One call never prints output from two attempts. So a duplicate that has printed part of one that's then
+  interrupted exits with 122, even with `--check`, and has to be called again.
+
+### Checks
+- Several duplicates may run the check at once, and the first verdict counts. A check gets no input, and
+  writes to its caller's standard error.
+- A check's only time limit is its caller's `--timeout`, at which it gets SIGTERM, and SIGKILL a second later.
+  If it has exited, but left its output open, what it left gets SIGKILL at once. To find those, a check with a
+  limit gets an id of its own in `ONCE_ATTEMPTS`.
 - A saved check's folder is kept as a path with its links resolved. If the folder has no path, as when
   it has been removed, the command still runs, and that check never gives a verdict.
-- `check --all` only deals with the attempts that it first listed. It passes over one that's settled
-  meanwhile, even if the request has become unknown again.
-- If the caller's reader goes away, the command still runs to its end, and the call exits with 141.
-- If the disk fills or fails, the command still runs to its end, and the outcome is unknown. A
-  `--no-effect-on` status still counts if only output was lost, and the runner then says that it was.
-- A request's age counts from its outcome. `retire --older-than` passes over a key that's in use,
-  and stops with 141 if its reader goes away. It prints each key before it retires the next.
+- `check --all` only deals with the attempts that it first listed, even if a request has become unknown again.
+
+### Retiring and setting aside
+- A request's age counts from its outcome. `retire --older-than` passes over a key that's in use, prints each
+  key before it retires the next, and stops if its reader goes away.
 - A key is in use while `run` is answering it or a check is running for it, even if that's waiting to
   write. It isn't while `show` prints, and `show --output` prints all of a recording that's retired meanwhile.
-- Retiring keeps a key's history, with its command line, its saved checks, why an attempt was in doubt
-  and any output that a settlement supplied.
-- A key can have at most 131,062 bytes, since Linux has to pass it in `ONCE_KEY`.
-- `retire --damaged` passes over a stranded key. Only a last entry that's an outcome, with its stub,
-  shows that a process isn't a stranded attempt's.
+- Retiring keeps a key's history, with its command line, why an attempt was in doubt and any output that a
+  settlement supplied.
+- For `retire --damaged`, only a last entry that's an outcome, with its `N.saved` file, shows that a process isn't
+  a stranded attempt's.
 - A key whose history is sound isn't set aside for a damaged recording. `retire KEY` works on it.
-- A damaged record or recording fails with 125. It's never a reason to run the command again.
